@@ -1,0 +1,36 @@
+# Notes
+
+## Open questions about the spec
+1. **What is the path through an anycast set?** Here it runs from the source to the receiver's
+   nearest member, and on to the receiver, since the receiver "uses only its nearest member". In
+   RFC 4610 the source first registers with its own nearest member, which can cost more.
+2. **What is "total cost"?** Here it's the sum of the path costs of every source and receiver pair,
+   so a link counts once for each pair that uses it. It isn't the cost of the shared tree's links.
+3. **What is the stretch of a receiver on its source's own router?** Its shortest path costs 0, so
+   the spec's division has no answer. That router delivers the traffic itself, so here the pair has
+   a path cost of 0 and a stretch of 1. It still has to be able to reach the candidate.
+4. **What if a receiver reaches a candidate, but its source doesn't?** There's no path, so that
+   candidate goes last too, with no numbers.
+5. **Can a link cost more one way than the other?** Here it can't.
+6. **Who is a team?** Here it's one account, which its people share, and anyone may sign up. Workers
+   are shared between accounts, so a campus with two accounts gets two shares.
+
+## Rules that must always hold
+1. A receiver's stretch is its cost through the rendezvous point over its shortest-path cost, and
+   is never below one.
+2. A receiver is counted once for each of its sources, at its nearest member of an anycast set.
+   Equal costs go to the lower router number.
+3. Candidates are ranked by worst stretch, then total cost, then name, and none is left out.
+4. A candidate that a receiver can't reach is ranked last, and no number is made up for it.
+5. No other campus can see or change our studies.
+6. A study that was accepted gets its ranking, even after a crash, and doesn't have to wait for
+   another campus's backlog.
+7. A ranking always belongs to the files that it was made from. A rerun never changes an earlier one.
+
+## Other rules
+- Stretches are compared as exact fractions. Only what's shown is rounded, to four places.
+- Names are compared byte by byte, so case matters, and "rp10" comes before "rp2".
+- Candidates that have no numbers are in order of name, however many receivers they miss.
+- A repeated line among the sources, receivers or candidates counts once. A router that's in two
+  receiver sets counts in each.
+- Of several links between two routers, the cheapest is used.

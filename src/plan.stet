@@ -1,0 +1,17 @@
+// What a team asks about: its topology, its multicast traffic, and where it could put the
+// rendezvous point.
+
+// These limits keep the largest study to seconds.
+pub const max_routers = 10_000
+
+// A router's number, as the team gave it.
+pub type Router = u32
+
+// The highest cost is IS-IS's largest wide metric. No link is free, as in OSPF.
+pub type LinkCost = u32 where 1 <= it <= 16_777_215
+
+// A link costs the same in both directions.
+pub data Link { from: Router, to: Router, cost: LinkCost }
+
+// `routers` has both ends of every link, and any router that has no links.
+pub data Topology { routers: List<Router>, links: List<Link> } where routers.size <= max_routers

@@ -24,11 +24,11 @@ fn node_of(nodes: Map<Router, Size>, router: Router) -> Size {
 }
 
 // The shortest-path tree of one router.
-pub type Tree { network: read Network, paths: graph.ShortestPaths }
+pub type Tree { pub readonly root: Router, network: read Network, paths: graph.ShortestPaths }
 
 pub fn Network.tree_from(self, root: Router) -> Tree {
   // allow(slow-guard): it checks a list of one.
-  Tree { network: self, paths: @links.shortest_paths([node_of(@nodes, root)], @costs) }
+  Tree { root, network: self, paths: @links.shortest_paths([node_of(@nodes, root)], @costs) }
 }
 
 // Returns the cost between the root and `router`, in either direction, or none if there's no path.

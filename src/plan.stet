@@ -15,3 +15,22 @@ pub data Link { from: Router, to: Router, cost: LinkCost }
 
 // `routers` has both ends of every link, and any router that has no links.
 pub data Topology { routers: List<Router>, links: List<Link> } where routers.size <= max_routers
+
+pub type Name = Text where 1 <= it.size <= 100, "must be 1 to 100 bytes"
+
+// Routers that share a name: a set's sources, a set's receivers, or a candidate's members. None is
+// listed twice, so none is counted twice.
+pub data Group { name: Name, routers: List<Router> }
+  where routers.size >= 1 and every i in 1..routers.size { routers[i - 1] < routers[i] }
+
+// Each of the sources sends to every one of the receivers that have the same name.
+pub data Plan {
+  topology: Topology,
+  sources: List<Group>,
+  receivers: List<Group>,
+  candidates: List<Group>,
+}
+
+pub fn find(groups: [Group], name: Str) -> read Group? {
+  groups.first_where(group => group.name == name)
+}

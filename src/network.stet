@@ -16,7 +16,7 @@ pub fn Network.new(topology: Topology) -> Network {
   ends: List<(Int, Int)> =
     topology.links.map(link => (node_of(nodes, link.from), node_of(nodes, link.to)))
   links = graph.Network.undirected(topology.routers.size, ends) else panic("each end is a node")
-  Network { nodes, links, costs: topology.links.map(link => link.cost) }
+  Network { nodes, links, costs: topology.links.map(link => u32(link.cost)) }
 }
 
 fn node_of(nodes: Map<Router, Size>, router: Router) -> Size {

@@ -3,12 +3,16 @@
 
 // These limits keep the largest study to seconds.
 pub const max_routers = 10_000
+pub const max_topology_lines = 50_000
+pub const max_source_lines = 1_000
+pub const max_receiver_lines = 100_000
+pub const max_candidate_lines = 2_000
 
 // A router's number, as the team gave it.
 pub type Router = u32
 
 // The highest cost is IS-IS's largest wide metric. No link is free, as in OSPF.
-pub type LinkCost = u32 where 1 <= it <= 16_777_215
+pub type LinkCost = Int where 1 <= it <= 16_777_215
 
 // A link costs the same in both directions.
 pub data Link { from: Router, to: Router, cost: LinkCost }

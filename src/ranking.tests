@@ -52,7 +52,7 @@ fn all_costs(topology: Topology) -> Map<(Router, Router), Int> {
   for router in topology.routers { costs[(router, router)] = 0 }
   for link in topology.links {
     for ends in [(link.from, link.to), (link.to, link.from)] {
-      costs[ends] = min(costs.get(ends) else Int(link.cost), Int(link.cost))
+      costs[ends] = min(costs.get(ends) else link.cost, link.cost)
     }
   }
 
@@ -101,7 +101,7 @@ fn any_plan(seed: u32) -> Plan {
   links = List.filled_by(rng.below(16), _ => Link {
     from: routers[rng.below(7)],
     to: routers[rng.below(7)],
-    cost: u32(1 + rng.below(4)),
+    cost: 1 + rng.below(4),
   })
 
   Plan {

@@ -30,8 +30,33 @@ fn send_form(client: TestClient, path: Str, title: Str?, files: [(Str, Str)]) ->
     .post(path, "{body}--part--\r\n", :bytes)
 }
 
+// A source on router 1, with receivers on 2 and 3. Router 4 is off to the side, and 9 has no links.
+const topology = "from,to,cost\n1,2,2\n1,3,3\n1,4,2\n9,,\n"
+const sources = "set,router\ntv,1\n"
+const receivers = "set,router\ntv,2\ntv,3\n"
+const candidates = "candidate,router\nannex,9\nlibrary,3\nside,4\npair,2\npair,3\n"
+
 fn add_study(client: TestClient, title: Str = "Core") -> Reply {
-  send_form(client, "/studies", title, [])
+  send_form(client, "/studies", title, [
+    ("topology", topology),
+    ("sources", sources),
+    ("receivers", receivers),
+    ("candidates", candidates),
+  ])
+}
+
+test "a bad upload is refused with its reason, and nothing is saved" with scenarios {
+  with_server(() => {
+    north = sign_up("north")
+    refused = send_form(north, "/studies", "Core", [("topology", "from,to,cost\n1,2,0")])
+    expect refused.status() == 400
+    expect refused.text_at("message") == "topology.cost: must be 1 to 16777215, on line 2"
+    expect send_form(north, "/studies", none, []).text_at("message") == "title: is needed"
+    expect add_study(north, "").text_at("message") == "title: must be 1 to 200 bytes"
+    expect north.post("/studies", "\{}").status() == 415
+    expect add_study(anonymous()).status() == 401
+    expect north.get("/studies").int_at("studies.size") == 0
+  })
 }
 
 test "a study is saved once for each idempotency key, and survives a crash" with scenarios {

@@ -7,6 +7,8 @@ pub const max_topology_lines = 50_000
 pub const max_source_lines = 1_000
 pub const max_receiver_lines = 100_000
 pub const max_candidate_lines = 2_000
+pub const max_members = 100    // of one anycast set
+pub const max_pairs = 100_000  // of a source and one of its receivers
 
 // A router's number, as the team gave it.
 pub type Router = u32

@@ -1,5 +1,6 @@
 // These tests break each rule in `State.rules` on purpose. The routes never do, so nothing else
 // would notice if a rule were weakened or removed.
+import ./examples { plan_of }
 
 // Returns whether the rules let `campus` make this edit, starting from a State in which North has
 // one study.
@@ -16,17 +17,40 @@ fn new_study() -> Study { Study { title: "Core", created_at: Moment.epoch() } }
 
 fn add_study(edit state: State, campus: Str, number: Int) {
   state.studies.put((campus, "{number}"), Private(campus, new_study()))
+  state.plans.put((campus, "{number}"), Private(campus, plan_of([], [1], [2])))
+}
+
+fn remove_study(edit state: State, campus: Str) {
+  state.studies.remove((campus, "0"))
+  state.plans.remove((campus, "0"))
 }
 
 test "a campus can change only its own studies" {
-  expect is_allowed("north", state => state.studies.remove(("north", "0")))
-  expect not is_allowed("south", state => state.studies.remove(("north", "0")))
+  expect is_allowed("north", state => remove_study(edit state, "north"))
+  expect not is_allowed("south", state => remove_study(edit state, "north"))
   expect not is_allowed("south", state => add_study(edit state, "north", 1))
 }
 
 test "a study belongs to the campus that made it" {
-  study = Private("north", new_study())
-  expect not is_allowed("south", state => state.studies.insert(("south", "1"), study))
+  expect not is_allowed("south", state => {
+    add_study(edit state, "south", 1)
+    state.studies.put(("south", "1"), Private("north", new_study()))
+  })
+
+  expect not is_allowed("south", state => {
+    add_study(edit state, "south", 1)
+    state.plans.put(("south", "1"), Private("north", plan_of([], [1], [2])))
+  })
+}
+
+test "a study and its plan come and go together" {
+  expect not is_allowed("north", state => state.studies.remove(("north", "0")))
+  expect not is_allowed("north", state => state.plans.remove(("north", "0")))
+}
+
+test "a study's plan never changes" {
+  other = Private("north", plan_of([], [1], [3]))
+  expect not is_allowed("north", state => state.plans.put(("north", "0"), other))
 }
 
 test "a campus has at most 500 studies" {
@@ -39,4 +63,5 @@ test "a removed campus's studies are deleted, and nobody else's are" {
   for campus in ["north", "south"] { add_study(edit state, campus, 0) }
   state.remove_member(edit tx, "north")
   expect state.studies.size() == 1 and state.studies.has(("south", "0"))
+  expect state.plans.size() == 1 and state.plans.has(("south", "0"))
 }

@@ -6,11 +6,14 @@ import server/http { Accepted, Reply, Request, Response, SignedIn }
 import server/private_rows { Private }
 import server/verbs { Verbs }
 import ./access
-import ./state { database, Study, Title }
+import ./state { database, Study }
+import ./upload
 
 pub fn add_routes(edit router: http.Router<Text>) {
   router.read("GET /studies", list)
-  router.write("POST /studies", create)
+  router.with(http.Options { max_body: 16 << 20 }, group => {
+    group.write("POST /studies", create)
+  })
 }
 
 data StudyResponse is Json { id: Text, title: Text, created_at: Moment }
@@ -30,13 +33,14 @@ fn list(caller: SignedIn<Text>, request: Request) -> StudiesResponse {
 }
 
 fn create(caller: SignedIn<Text>, request: Request, form: multipart.Form) -> Response {
-  sent = error.check_field("title", form.fields.get("title"), "is needed")
-  title = error.check_field("title", Title.of(sent), "must be 1 to 200 bytes")
+  title = error.check_field("title", upload.title(form), "is needed")
+  wanted = request.compute(() => upload.plan_in(form))
   database.write(request, caller, (state, tx) => {
     viewer = access.writer_for(tx)
     id = tx.new_id()
     study = Study { title, created_at: tx.now }
     state.studies.insert(viewer.key(id), Private(tx.user_id, study))
+    state.plans.insert(viewer.key(id), Private(tx.user_id, wanted))
     Accepted(describe(id, study)).respond()
   })
 }

@@ -1,0 +1,52 @@
+fn form_of(files: [(Str, Str)]) -> Form {
+  form = multipart.encode(files.map(((name, text)) => :file(name, "a.csv", "text/csv", text.bytes)))
+  multipart.read_with_files(form.content_type, form.body)
+}
+
+// Lines that put routers 1 to `count` under one name.
+fn lines(name: Str, count: Size) -> Text { List.filled_by(count, i => "{name},{i + 1}\n").join("") }
+
+// Returns why these lines are refused, in a topology of routers 1 to 400.
+fn problem(sources: Str = "tv,1", receivers: Str = "tv,2", candidates: Str = "rp,3") -> Text? {
+  topology = List.filled_by(400, i => "{i + 1},,\n").join("")
+  _ = plan_in(form_of([
+    ("topology", "from,to,cost\n{topology}"),
+    ("sources", "set,router\n{sources}"),
+    ("receivers", "set,router\n{receivers}"),
+    ("candidates", "candidate,router\n{candidates}"),
+  ])) catch e {
+    return e.public_message()
+  }
+
+  none
+}
+
+test "every file is needed" {
+  expect problem() is none
+  expect plan_in(form_of([("topology", "from,to,cost\n1,2,3")])) fails e
+    and e.public_message() == "sources: is needed, as a file"
+}
+
+test "a file's problem names the file" {
+  expect problem(receivers: "tv,x") == "receivers.router: must be a whole number, on line 2"
+  expect problem(sources: "") == "sources: needs a header, and at least one line under it"
+}
+
+test "every router has to be in the topology" {
+  reason = "router 999 isn't in the topology. If it has no links, add the line '999,,' there"
+  expect problem(sources: "tv,1\ntv,999") == "sources[tv]: {reason}"
+  expect problem(receivers: "tv,999") == "receivers[tv]: {reason}"
+  expect problem(candidates: "a,1\nb,999") == "candidates[b]: {reason}"
+}
+
+test "a set needs both sources and receivers" {
+  expect problem(sources: "tv,1\nweb,1") == "sources[web]: this set has no receivers"
+  expect problem(receivers: "tv,2\nTV,3") == "receivers[TV]: this set has no sources"
+}
+
+test "a study may reach its limits, but not pass them" {
+  expect problem(lines("tv", 250), lines("tv", 400), lines("rp", 100)) is none
+  expect problem(lines("tv", 250) + "web,1", lines("tv", 400) + "web,2")
+    == "receivers: make 100001 pairs with their sources, and the most is 100000"
+  expect problem(candidates: lines("rp", 101)) == "candidates[rp]: has over 100 members"
+}

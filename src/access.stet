@@ -4,7 +4,9 @@ import error
 import server/http
 import server/private_rows { Private, Reader }
 import server/saved_state { Tx }
+import ./plan { Plan }
 import ./state { State, Study }
+import ./workers { Run }
 
 // Who is asking. The field is private, so that handlers can't read a row themselves.
 pub check Viewer { reader: Reader }
@@ -36,4 +38,10 @@ fn Viewer.open<T: Copy + Owned>(self, stored: Private<T>) -> T {
   claim succeeds == (stored.owner == @reader.owner)
 
   error.found(stored.read(@reader))
+}
+
+// A job reads only the plan that it was queued for. Returns none if the study has been deleted.
+pub fn plan_for_job(state: State, job: Run) -> Plan? {
+  stored = try state.plans.get((job.campus, job.study))
+  stored.read(private_rows.read_as(job.campus)) else panic("a row's owner is in its key")
 }

@@ -14,14 +14,20 @@ import ./access
 import ./accounts
 import ./state { database }
 import ./studies
+import ./workers
 
 // A saved study can only be read for its own campus. That takes this claim and those in
 // access.stet. It trusts sign-in, and doesn't follow a study once that has been read.
-claim never uses private_rows.read_as except [access.viewer_for, access.writer_for]
+claim never uses private_rows.read_as except [
+  access.viewer_for,
+  access.writer_for,
+  access.plan_for_job,
+]
 
 fn add_routes(edit router: http.Router<Text>) {
   accounts.add_routes(edit router)
   studies.add_routes(edit router)
+  workers.start(edit router)
   router.health("/healthz", () => true)
 }
 

@@ -1,8 +1,9 @@
 // These tests run the real server on a simulated network, disk and clock.
+import tasks
 import server/access_test { Customer }
 import server/request_search
 import server/scenarios {
-  Reply, TestClient, anonymous, as_user, day, kill, start, stored_rows, wait,
+  Reply, TestClient, anonymous, as_user, becomes_true, day, kill, start, stored_rows, wait,
 }
 import server/two_worlds
 
@@ -70,6 +71,45 @@ test "a study is saved once for each idempotency key, and survives a crash" with
     kill()
     start([])
     expect north.get("/studies").int_at("studies.size") == 1
+  })
+}
+
+fn is_done(client: TestClient, id: Str) -> Bool {
+  client.get("/studies/{id}").text_at("status") == "done"
+}
+
+test "a study is queued, and then done" with scenarios {
+  with_server(() => {
+    north = sign_up("north")
+    accepted = add_study(north)
+    expect accepted.text_at("status") == "queued"
+    expect becomes_true(5s, () => is_done(north, accepted.text_at("id")))
+  })
+}
+
+// This runs many times, each with a different fault inside `simulate`: a crash, a power loss, a
+// full disk or a failed sync, at each write and sync in turn.
+test "whatever fails, an accepted study is finished and a retry doesn't add it twice"
+    with scenarios {
+  set_time_limit(5m)
+  with_server(() => {
+    campuses = [sign_up("north"), sign_up("south")].map(c => c.with_header("idempotency-key", "k"))
+    replies = simulate(() => {
+      sent = tasks.map_index(2, i => add_study(campuses[i]))
+      wait(1s)  // The workers save their results here, so faults reach those too.
+      sent
+    })
+
+    for i, campus in campuses {
+      // A client that got no reply can't tell if its study was saved, so it tries again.
+      if replies[i].end is not :status(202) { _ = add_study(campus) }
+
+      saved = campus.get("/studies")
+      expect saved.int_at("studies.size") == 1
+      id = saved.text_at("studies.0.id")
+      if replies[i].end is :status(202) { expect replies[i].text_at("id") == id }
+      expect becomes_true(2m, () => is_done(campus, id))
+    }
   })
 }
 

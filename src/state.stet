@@ -4,18 +4,25 @@ import server/private_rows { Private }
 import server/saved_state { Tx }
 import server/store
 import ./plan { Plan }
+import ./ranking { Entry }
 
 const max_studies = 500
 
 pub type Title = Text where 1 <= it.size <= 200
 
-pub data Study { title: Title, created_at: Moment }
+// A study stays queued while it runs. It fails only because of a fault in this program.
+pub type Status = queued | done | failed
+
+pub data Study { title: Title, created_at: Moment, status: Status = :queued }
 
 // A row's key is its campus and its study's id. Only access.stet can look inside a `Private` row.
-// Plans are large, so they have a table of their own.
+pub type Rows<T: Copy + Owned> = store.Table<(Text, Text), Private<T>>
+
+// Plans and rankings are large, so they have tables of their own.
 pub type State {
-  pub studies: store.Table<(Text, Text), Private<Study>> = store.Table(),
-  pub plans: store.Table<(Text, Text), Private<Plan>> = store.Table(),
+  pub studies: Rows<Study> = store.Table(),
+  pub plans: Rows<Plan> = store.Table(),
+  pub rankings: Rows<List<Entry>> = store.Table(),
 }
 
 pub State is store.Tables
@@ -24,34 +31,48 @@ pub const database = saved_state.Database<State>.new()
 
 // Deletes a removed campus's studies. The library calls it as that campus.
 pub fn State.remove_member(edit self, edit tx: Tx, _member_id: Str) {
-  State { studies: _, plans: _ } = self  // A new table won't compile until it's listed here.
+  // A new table won't compile until it's listed here.
+  State { studies: _, plans: _, rankings: _ } = self
   _ = @studies.remove_range(:under(tx.user_id))
   _ = @plans.remove_range(:under(tx.user_id))
+  _ = @rankings.remove_range(:under(tx.user_id))
+}
+
+// A row's key decides who can change it, and its owner decides who can read it.
+fn are_changes_own<T: Copy + Owned + Equal>(rows: Rows<T>, before: Rows<T>, campus: Str) -> Bool {
+  rows.all_changes(before, ((owner, _), _, _) => owner == campus)
+    and rows.all_new_values(before, row => row.owner, owner => owner == campus)
+}
+
+fn is_never_edited<T: Copy + Owned + Equal>(rows: Rows<T>, before: Rows<T>) -> Bool {
+  rows.all_changes(before, (_, was, now) => was is none or now is none)
+}
+
+fn State.is_whole(self, key: (Text, Text)) -> Bool {
+  if @studies.has(key) { @plans.has(key) } else { not @plans.has(key) and not @rankings.has(key) }
 }
 
 pub State is saved_state.Stored {
   keeps_members = true
+  keeps_jobs = true
 
   // This runs after every change, whichever route or job made it. If a rule is broken, nothing is
   // saved.
   fn rules(before: State, after: State, edit tx: Tx) {
-    State { studies, plans } = after  // A new table won't compile until it's listed here.
+    State { studies, plans, rankings } = after  // A new table won't compile until it's listed here.
 
-    only_own = studies.all_changes(before.studies, ((campus, _), _, _) => campus == tx.user_id)
-      and plans.all_changes(before.plans, ((campus, _), _, _) => campus == tx.user_id)
+    only_own = are_changes_own(studies, before.studies, tx.user_id)
+      and are_changes_own(plans, before.plans, tx.user_id)
+      and are_changes_own(rankings, before.rankings, tx.user_id)
     tx.guard_rule("a campus can change only its own studies", only_own)
 
-    // A row's owner decides who can read it.
-    true_owner = studies.all_new_values(before.studies, row => row.owner, id => id == tx.user_id)
-      and plans.all_new_values(before.plans, row => row.owner, id => id == tx.user_id)
-    tx.guard_rule("a study belongs to the campus that made it", true_owner)
+    whole = studies.all_changes(before.studies, (key, _, _) => after.is_whole(key))
+      and plans.all_changes(before.plans, (key, _, _) => after.is_whole(key))
+      and rankings.all_changes(before.rankings, (key, _, _) => after.is_whole(key))
+    tx.guard_rule("a study has a plan, and nothing of it is left when it goes", whole)
 
-    paired = studies.all_changes(before.studies, (key, _, _) => studies.has(key) == plans.has(key))
-      and plans.all_changes(before.plans, (key, _, _) => studies.has(key) == plans.has(key))
-    tx.guard_rule("a study and its plan come and go together", paired)
-
-    fixed = plans.all_changes(before.plans, (_, was, now) => was is none or now is none)
-    tx.guard_rule("a study's plan never changes", fixed)
+    fixed = is_never_edited(plans, before.plans) and is_never_edited(rankings, before.rankings)
+    tx.guard_rule("a study's plan and ranking are never edited", fixed)
 
     count = studies.count_under(tx.user_id)
     tx.guard_rule(

@@ -1,0 +1,99 @@
+// Runs studies in the background. A study's job is saved in the same change as the study, so it
+// outlasts a crash, and campuses take turns at the workers.
+import cores
+import error
+import json { Json }
+import tasks
+import server/http
+import server/jobs
+import server/private_rows { Private }
+import server/saved_state { Tx }
+import ./access
+import ./plan { Plan }
+import ./ranking { Entry }
+import ./state { database, State }
+
+// The fields are private, so that only `queue` can say which campus a job reads for.
+pub type Run { pub readonly campus: Text, pub readonly study: Text }
+Run is Json { is_saved = true }
+
+data Runs {}
+
+Runs is jobs.Queue {
+  name = "studies"
+  Value = Run
+}
+
+// Call this in the change that adds the study.
+pub inline fn queue(edit tx: Tx, study: Str) {
+  campus = copy tx.user_id
+  Runs {}.add(edit tx, campus, Run { campus, study })
+}
+
+// One campus never has every worker, so another's study can start at once.
+const options = jobs.Options {
+  max_concurrent: 3,
+  max_concurrent_per_owner: 2,
+  give_up: :not_ever,
+  try_timeout: 30m,
+  limits: tasks.Limits { cpu: :total(10m) },
+}
+
+// Far more than the largest study needs. It's under the limit in `options`, so that a study that
+// runs away is marked as failed, and isn't tried forever.
+const study_limits = tasks.Limits { cpu: :total(5m) }
+
+pub fn start(edit router: http.Router<Text>) {
+  database.background(
+    edit router,
+    operator => Runs {}.run(
+      database,
+      :exact,
+      job => work_on(job.value),
+      (state, tx, run, outcome) => {
+        tx.act_for(operator, run.campus)
+        save(edit state, tx, run.study, outcome)
+      },
+      options,
+    ),
+  )
+}
+
+type Outcome = ranked(List<Entry>) | failed | deleted
+
+fn work_on(job: Run) -> Outcome {
+  wanted = access.plan_for_job(database.state(), job) else return :deleted
+  attempt(wanted)
+}
+
+// Fails if another try might go better, and the queue then makes one.
+fn attempt(wanted: Plan) -> Outcome {
+  entries = tasks.isolated(
+    study_limits,
+    () => cores.compute(() => ranking.rank(wanted)),
+  ) catch tasks.StopReport(report) {
+    match report.reason {
+      :panic | :cpu => return :failed
+      :memory | :canceled | :shutdown => fail error.unavailable("the study was stopped")
+    }
+  }
+
+  :ranked(entries else fail error.unavailable("the server is too busy for a study"))
+}
+
+fn save(edit state: State, tx: Tx, id: Str, outcome: Outcome) {
+  viewer = access.writer_for(tx)
+  if not state.studies.has(viewer.key(id)) { return }  // It was deleted while it ran.
+
+  var study = viewer.study(state, id)
+  match outcome {
+    :ranked(entries) => {
+      study.status = :done
+      state.rankings.insert(viewer.key(id), Private(tx.user_id, entries))
+    }
+    :failed => study.status = :failed
+    :deleted => panic("a deleted study doesn't come back")
+  }
+
+  state.studies.put(viewer.key(id), Private(tx.user_id, study))
+}

@@ -1,0 +1,14 @@
+import sim
+import ./examples { group, plan_of }
+
+test "a study that panics is marked as failed, and isn't tried forever" {
+  sim.allow_panics(1)
+  unknown_router = plan_of([], [1], [2], [group("rp", [77])])
+  expect attempt(unknown_router) is :failed
+}
+
+test "nothing is saved for a study that was deleted while it ran" {
+  var state = State {}
+  save(edit state, saved_state.fake_tx("north", Moment.epoch()), "gone", :ranked([]))
+  expect state.studies.size() == 0 and state.rankings.size() == 0
+}

@@ -5,6 +5,7 @@ import server/http
 import server/private_rows { Private, Reader }
 import server/saved_state { Tx }
 import ./plan { Plan }
+import ./ranking { Entry }
 import ./state { State, Study }
 import ./workers { Run }
 
@@ -32,6 +33,15 @@ pub fn Viewer.key(self, id: Str) -> (Text, Text) { (@campus(), id) }
 // Another campus's study gets 404, as if it didn't exist.
 pub fn Viewer.study(self, state: State, id: Str) -> Study {
   @open(error.found(state.studies.get(@key(id))))
+}
+
+// A study that isn't done gets 409.
+pub fn Viewer.ranking(self, state: State, id: Str) -> List<Entry> {
+  match @study(state, id).status {
+    :queued => fail error.conflict("the study hasn't finished yet", code: "not_ready")
+    :failed => fail error.conflict("the study failed, so it has no results", code: "failed")
+    :done => @open(state.rankings.get(@key(id)) else panic("a study that's done has a ranking"))
+  }
 }
 
 fn Viewer.open<T: Copy + Owned>(self, stored: Private<T>) -> T {

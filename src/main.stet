@@ -12,6 +12,7 @@ import server/private_rows
 import server/saved_state
 import ./access
 import ./accounts
+import ./downloads
 import ./state { database }
 import ./studies
 import ./workers
@@ -27,6 +28,7 @@ claim never uses private_rows.read_as except [
 fn add_routes(edit router: http.Router<Text>) {
   accounts.add_routes(edit router)
   studies.add_routes(edit router)
+  downloads.add_routes(edit router)
   workers.start(edit router)
   router.health("/healthz", () => true)
 }

@@ -3,7 +3,8 @@ import tasks
 import server/access_test { Customer }
 import server/request_search
 import server/scenarios {
-  Reply, TestClient, anonymous, as_user, becomes_true, day, kill, start, stored_rows, wait,
+  Reply, TestClient, anonymous, as_user, becomes_true, day, kill, set_disk_fault, start,
+  stored_rows, wait,
 }
 import server/two_worlds
 
@@ -87,6 +88,47 @@ test "a study is queued, and then done" with scenarios {
   })
 }
 
+// Waits for the study that `accepted` announced, and returns its path.
+fn finished(client: TestClient, accepted: Reply) -> Text {
+  id = accepted.text_at("id")
+  expect becomes_true(5s, () => is_done(client, id))
+  "/studies/{id}"
+}
+
+fn sheet(client: TestClient, path: Str) -> List<Text> {
+  reply = client.get(path)
+  expect reply.status() == 200 and reply.header("content-type") == "text/csv; charset=utf-8"
+  reply.body.trim_prefix("\u{feff}").lines().map(line => "{line}")
+}
+
+const first_ranking: List<Text> = [
+  "rank,candidate,status,worst_stretch,total_cost,cut_off_pairs",
+  "1,pair,reachable,1.0000,5,0",
+  "2,side,reachable,3.0000,13,0",
+  "3,library,reachable,4.0000,11,0",
+  "4,annex,unreachable,,,2",
+]
+
+test "the ranking is downloaded as CSV, by its own campus alone" with scenarios {
+  with_server(() => {
+    north = sign_up("north")
+    path = "{finished(north, add_study(north))}/ranking.csv"
+    expect sheet(north, path) == first_ranking
+    expect sign_up("south").get(path).status() == 404
+    expect anonymous().get(path).status() == 401
+  })
+}
+
+test "a study has no ranking until it's done" with scenarios {
+  with_server(() => {
+    north = sign_up("north")
+    set_disk_fault(:slow(2s))
+    id = add_study(north).text_at("id")
+    early = north.get("/studies/{id}/ranking.csv")
+    expect early.status() == 409 and early.text_at("error") == "not_ready"
+  })
+}
+
 // This runs many times, each with a different fault inside `simulate`: a crash, a power loss, a
 // full disk or a failed sync, at each write and sync in turn.
 test "whatever fails, an accepted study is finished and a retry doesn't add it twice"
@@ -109,13 +151,14 @@ test "whatever fails, an accepted study is finished and a retry doesn't add it t
       id = saved.text_at("studies.0.id")
       if replies[i].end is :status(202) { expect replies[i].text_at("id") == id }
       expect becomes_true(2m, () => is_done(campus, id))
+      expect sheet(campus, "/studies/{id}/ranking.csv") == first_ranking
     }
   })
 }
 
 fn set_up_customer(name: Str) -> Customer {
   (owner, spare) = (sign_up(name), log_in(name))
-  _ = add_study(owner, "{name}'s core")
+  _ = finished(owner, add_study(owner, "{name}'s core"))
   Customer { people: [owner], leavers: [(spare, spare.new_request("POST", "/logout", ""))] }
 }
 

@@ -35,6 +35,10 @@ pub fn Viewer.study(self, state: State, id: Str) -> Study {
   @open(error.found(state.studies.get(@key(id))))
 }
 
+pub fn Viewer.plan(self, state: State, id: Str) -> Plan {
+  @open(error.found(state.plans.get(@key(id))))
+}
+
 // A study that isn't done gets 409.
 pub fn Viewer.ranking(self, state: State, id: Str) -> List<Entry> {
   match @study(state, id).status {

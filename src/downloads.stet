@@ -1,13 +1,16 @@
 // The routes that send a finished study's results as CSV.
+import error
 import server/http { Request, Response, SignedIn }
 import server/sheets
 import server/verbs { Verbs }
 import ./access
+import ./plan
 import ./reports
 import ./state { database }
 
 pub fn add_routes(edit router: http.Router<Text>) {
   router.read("GET /studies/:id/ranking.csv", download_ranking)
+  router.read("GET /studies/:id/receivers.csv", download_receivers)
 }
 
 fn download_ranking(caller: SignedIn<Text>, request: Request, id: Str) -> Response {
@@ -15,4 +18,28 @@ fn download_ranking(caller: SignedIn<Text>, request: Request, id: Str) -> Respon
     entries = access.viewer_for(caller).ranking(state, id)
     sheets.download("ranking.csv", reports.ranking_sheet(entries))
   })
+}
+
+// With no candidate, it's the one that was ranked first.
+data Chosen is http.Query { candidate: Text? }
+
+// These rows would be far larger than the study if they were stored for every candidate. A plan
+// never changes, so they're worked out again for the one that's asked for.
+fn download_receivers(
+  caller: SignedIn<Text>,
+  request: Request,
+  id: Str,
+  chosen: Chosen,
+) -> Response {
+  (wanted, name) = database.read(request, state => {
+    viewer = access.viewer_for(caller)
+    entries = viewer.ranking(state, id)
+    (viewer.plan(state, id), chosen.candidate else entries[0].name)
+  })
+
+  candidate = plan.find(wanted.candidates, name)
+    else fail error.not_found("the study has no candidate with that name")
+  request.compute(
+    () => sheets.download("receivers.csv", reports.receivers_sheet(wanted, candidate))
+  )
 }

@@ -38,12 +38,12 @@ const sources = "set,router\ntv,1\n"
 const receivers = "set,router\ntv,2\ntv,3\n"
 const candidates = "candidate,router\nannex,9\nlibrary,3\nside,4\npair,2\npair,3\n"
 
-fn add_study(client: TestClient, title: Str = "Core") -> Reply {
+fn add_study(client: TestClient, title: Str = "Core", more_candidates: Str = "") -> Reply {
   send_form(client, "/studies", title, [
     ("topology", topology),
     ("sources", sources),
     ("receivers", receivers),
-    ("candidates", candidates),
+    ("candidates", "{candidates}{more_candidates}"),
   ])
 }
 
@@ -119,6 +119,24 @@ test "the ranking is downloaded as CSV, by its own campus alone" with scenarios 
   })
 }
 
+test "each receiver's stretch is downloaded for the best candidate, or a chosen one"
+    with scenarios {
+  with_server(() => {
+    north = sign_up("north")
+    path = "{finished(north, add_study(north))}/receivers.csv"
+    expect sheet(north, path) == [
+      "candidate,set,source,receiver,status,rp,path_cost,shortest_cost,stretch",
+      "pair,tv,1,2,routed,2,2,2,1.0000",
+      "pair,tv,1,3,routed,3,3,3,1.0000",
+    ]
+    expect sheet(north, "{path}?candidate=side")[1..]
+      == ["side,tv,1,2,routed,4,6,2,3.0000", "side,tv,1,3,routed,4,7,3,2.3333"]
+    expect sheet(north, "{path}?candidate=annex")[1..]
+      == ["annex,tv,1,2,receiver_cut_off,,,2,", "annex,tv,1,3,receiver_cut_off,,,3,"]
+    expect north.get("{path}?candidate=attic").status() == 404
+  })
+}
+
 test "a study has no ranking until it's done" with scenarios {
   with_server(() => {
     north = sign_up("north")
@@ -158,7 +176,8 @@ test "whatever fails, an accepted study is finished and a retry doesn't add it t
 
 fn set_up_customer(name: Str) -> Customer {
   (owner, spare) = (sign_up(name), log_in(name))
-  _ = finished(owner, add_study(owner, "{name}'s core"))
+  path = finished(owner, add_study(owner, "{name}'s core", more_candidates: "{name},1"))
+  _ = owner.get("{path}/receivers.csv?candidate={name}")
   Customer { people: [owner], leavers: [(spare, spare.new_request("POST", "/logout", ""))] }
 }
 

@@ -1,6 +1,9 @@
 // Lays out a study's results as sheets. A number that doesn't exist is an empty cell.
 import csv
+import ./network { Network }
+import ./plan { Group, Plan }
 import ./ranking { Entry }
+import ./routing { Pair, Route }
 
 pub fn ranking_sheet(entries: [Entry]) -> csv.Writer {
   var sheet = csv.Writer.for_people(',', [:general, :words])
@@ -16,5 +19,40 @@ fn score_cells(score: ranking.Score) -> List<Text> {
   match score {
     :reachable(worst, total_cost) => ["reachable", worst.rounded().text(), "{total_cost}", "0"]
     :unreachable(cut_off_pairs) => ["unreachable", "", "", "{cut_off_pairs}"]
+  }
+}
+
+// Has a row for each source and receiver pair.
+pub fn receivers_sheet(wanted: Plan, candidate: Group) -> csv.Writer {
+  network = Network(wanted.topology)
+  pairs = routing.pairs_of(network, wanted)
+  var sheet = csv.Writer.for_people(',', [:words, :words])
+  sheet.write_row([
+    "candidate", "set", "source", "receiver", "status", "rp", "path_cost", "shortest_cost",
+    "stretch",
+  ])
+
+  for index, route in routing.routes_through(network, candidate, pairs) {
+    pair = pairs[index]
+    labels: List<Text> = [candidate.name, pair.set, "{pair.source}", "{pair.receiver}"]
+    sheet.write_row(labels + route_cells(route, pair))
+  }
+
+  sheet
+}
+
+fn route_cells(route: Route, pair: Pair) -> List<Text> {
+  shortest = pair.shortest_cost.map(cost => "{cost}") else ""
+  match route {
+    :routed(member, stretch) => [
+      "routed",
+      "{member}",
+      "{stretch.path_cost}",
+      shortest,
+      stretch.rounded().text(),
+    ]
+    :local(member) => ["local", "{member}", "0", shortest, routing.no_detour.rounded().text()]
+    :source_cut_off(member) => ["source_cut_off", "{member}", "", shortest, ""]
+    :receiver_cut_off => ["receiver_cut_off", "", "", shortest, ""]
   }
 }

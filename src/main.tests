@@ -54,7 +54,9 @@ test "a bad upload is refused with its reason, and nothing is saved" with scenar
     expect refused.status() == 400
     expect refused.text_at("message") == "topology.cost: must be 1 to 16777215, on line 2"
     expect send_form(north, "/studies", none, []).text_at("message") == "title: is needed"
-    expect add_study(north, "").text_at("message") == "title: must be 1 to 200 bytes"
+    expect add_study(north, "").text_at("message") == "title: is needed"
+    expect add_study(north, "a".repeat(201)).text_at("message")
+      == "title: must be at most 200 bytes"
     expect north.post("/studies", "\{}").status() == 415
     expect add_study(anonymous()).status() == 401
     expect north.get("/studies").int_at("studies.size") == 0
@@ -147,6 +149,35 @@ test "a study has no ranking until it's done" with scenarios {
   })
 }
 
+// Sends a topology in which router 9 has gained links, and router 4 has lost its own.
+fn rerun(client: TestClient, path: Str) -> Reply {
+  changed = "from,to,cost\n1,2,2\n1,3,3\n1,9,1\n9,2,1\n9,3,2\n4,,\n"
+  send_form(client, "{path}/rerun", none, [("topology", changed)])
+}
+
+const second_ranking: List<Text> = [
+  "rank,candidate,status,worst_stretch,total_cost,cut_off_pairs",
+  "1,annex,reachable,1.0000,5,0",
+  "2,pair,reachable,1.0000,5,0",
+  "3,library,reachable,3.0000,9,0",
+  "4,side,unreachable,,,2",
+]
+
+test "a rerun ranks the changed topology, and leaves the first study as it was" with scenarios {
+  with_server(() => {
+    north = sign_up("north")
+    first = finished(north, add_study(north, "Spring"))
+    accepted = rerun(north, first)
+    expect accepted.text_at("title") == "Spring"
+    expect "/studies/{accepted.text_at("rerun_of")}" == first
+    expect sheet(north, "{finished(north, accepted)}/ranking.csv") == second_ranking
+    expect sheet(north, "{first}/ranking.csv") == first_ranking
+    expect north.get("/studies").text_at("studies.0.id") == accepted.text_at("id")
+    expect send_form(north, "{first}/rerun", "Fall", []).text_at("title") == "Fall"
+    expect rerun(sign_up("south"), first).status() == 404
+  })
+}
+
 // This runs many times, each with a different fault inside `simulate`: a crash, a power loss, a
 // full disk or a failed sync, at each write and sync in turn.
 test "whatever fails, an accepted study is finished and a retry doesn't add it twice"
@@ -178,6 +209,7 @@ fn set_up_customer(name: Str) -> Customer {
   (owner, spare) = (sign_up(name), log_in(name))
   path = finished(owner, add_study(owner, "{name}'s core", more_candidates: "{name},1"))
   _ = owner.get("{path}/receivers.csv?candidate={name}")
+  _ = finished(owner, send_form(owner, "{path}/rerun", "{name}'s rerun", [("topology", topology)]))
   Customer { people: [owner], leavers: [(spare, spare.new_request("POST", "/logout", ""))] }
 }
 

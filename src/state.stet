@@ -13,7 +13,13 @@ pub type Title = Text where 1 <= it.size <= 200
 // A study stays queued while it runs. It fails only because of a fault in this program.
 pub type Status = queued | done | failed
 
-pub data Study { title: Title, created_at: Moment, status: Status = :queued }
+// `rerun_of` is the id of the study that this one began from, which may have been deleted since.
+pub data Study {
+  title: Title,
+  created_at: Moment,
+  rerun_of: Text? = none,
+  status: Status = :queued,
+}
 
 // A row's key is its campus and its study's id. Only access.stet can look inside a `Private` row.
 pub type Rows<T: Copy + Owned> = store.Table<(Text, Text), Private<T>>

@@ -4,9 +4,11 @@ import json { Json }
 import multipart
 import server/http { Accepted, Reply, Request, Response, SignedIn }
 import server/private_rows { Private }
+import server/saved_state { Tx }
 import server/verbs { Verbs }
 import ./access
-import ./state { database, Study }
+import ./plan { Plan }
+import ./state { database, State, Study }
 import ./upload
 import ./workers
 
@@ -15,14 +17,28 @@ pub fn add_routes(edit router: http.Router<Text>) {
   router.read("GET /studies/:id", show)
   router.with(http.Options { max_body: 16 << 20 }, group => {
     group.write("POST /studies", create)
+    group.write("POST /studies/:id/rerun", rerun)
   })
 }
 
-data StudyResponse is Json { id: Text, title: Text, created_at: Moment, status: Text }
+data StudyResponse is Json {
+  id: Text,
+  title: Text,
+  created_at: Moment,
+  rerun_of: Text?,
+  status: Text,
+}
+
 data StudiesResponse is Json { studies: List<StudyResponse> }
 
 fn describe(id: Str, study: Study) -> StudyResponse {
-  StudyResponse { id, title: study.title, created_at: study.created_at, status: study.status.name }
+  StudyResponse {
+    id,
+    title: study.title,
+    created_at: study.created_at,
+    rerun_of: study.rerun_of,
+    status: study.status.name,
+  }
 }
 
 // Newest first. The quota keeps this short enough for one response.
@@ -42,12 +58,27 @@ fn create(caller: SignedIn<Text>, request: Request, form: multipart.Form) -> Res
   title = error.check_field("title", upload.title(form), "is needed")
   wanted = request.compute(() => upload.plan_in(form))
   database.write(request, caller, (state, tx) => {
-    viewer = access.writer_for(tx)
-    id = tx.new_id()
-    study = Study { title, created_at: tx.now }
-    state.studies.insert(viewer.key(id), Private(tx.user_id, study))
-    state.plans.insert(viewer.key(id), Private(tx.user_id, wanted))
-    workers.queue(edit tx, id)
-    Accepted(describe(id, study)).respond()
+    add(edit state, edit tx, Study { title, created_at: tx.now }, wanted)
   })
+}
+
+// A rerun is a new study, so the earlier ranking stays to compare it with.
+fn rerun(caller: SignedIn<Text>, request: Request, id: Str, form: multipart.Form) -> Response {
+  new_title = upload.title(form)
+  earlier_plan = database.read(request, state => access.viewer_for(caller).plan(state, id))
+  wanted = request.compute(() => upload.plan_in(form, earlier_plan))
+  database.write(request, caller, (state, tx) => {
+    earlier = access.writer_for(tx).study(state, id)  // This fails if it was deleted meanwhile.
+    study = Study { title: new_title else earlier.title, created_at: tx.now, rerun_of: id }
+    add(edit state, edit tx, study, wanted)
+  })
+}
+
+fn add(edit state: State, edit tx: Tx, study: Study, wanted: Plan) -> Response {
+  viewer = access.writer_for(tx)
+  id = tx.new_id()
+  state.studies.insert(viewer.key(id), Private(tx.user_id, study))
+  state.plans.insert(viewer.key(id), Private(tx.user_id, wanted))
+  workers.queue(edit tx, id)
+  Accepted(describe(id, study)).respond()
 }

@@ -5,24 +5,47 @@ import ./input_files
 import ./plan { Group, Plan, Router, max_members, max_pairs }
 import ./state { Title }
 
+// Returns none if the form has no title, or a browser sent it blank.
 pub fn title(form: Form) -> Title? {
   sent = try form.fields.get("title")
-  error.check_field("title", Title.of(sent), "must be 1 to 200 bytes")
+  if sent.is_blank() { return none }
+  error.check_field("title", Title.of(sent), "must be at most 200 bytes")
 }
 
-pub fn plan_in(form: Form) -> Plan {
+// A rerun passes the `earlier` plan, which stands in for each file that the form leaves out.
+pub fn plan_in(form: Form, earlier: Plan? = none) -> Plan {
+  check_parts(form)
+  topology = read_file(form, "topology", input_files.topology) else earlier?.topology
+  sources = read_file(form, "sources", input_files.sources) else earlier?.sources
+  receivers = read_file(form, "receivers", input_files.receivers) else earlier?.receivers
+  candidates = read_file(form, "candidates", input_files.candidates) else earlier?.candidates
   wanted = Plan {
-    topology: read_file(form, "topology", input_files.topology) else fail missing("topology"),
-    sources: read_file(form, "sources", input_files.sources) else fail missing("sources"),
-    receivers: read_file(form, "receivers", input_files.receivers) else fail missing("receivers"),
-    candidates: read_file(form, "candidates", input_files.candidates)
-      else fail missing("candidates"),
+    topology: topology else fail missing("topology"),
+    sources: sources else fail missing("sources"),
+    receivers: receivers else fail missing("receivers"),
+    candidates: candidates else fail missing("candidates"),
   }
 
   check_routers(wanted)
   check_sets(wanted)
   check_candidates(wanted.candidates)
   wanted
+}
+
+const file_names: List<Text> = ["topology", "sources", "receivers", "candidates"]
+
+// If a misnamed file were ignored, a rerun would seem to show that the change made no difference.
+fn check_parts(form: Form) {
+  for file in form.files {
+    if not file_names.has(file.header.field_name) {
+      fail refusal(file.header.field_name, "isn't one of a study's files")
+    }
+  }
+
+  for (name, _) in form.fields.all {
+    if file_names.has(name) { fail refusal(name, "has to be sent as a file") }
+    if name != "title" { fail refusal(name, "isn't one of the form's fields") }
+  }
 }
 
 // Returns none if the form has no such file. A failure's field is the file, and then any column.
@@ -35,7 +58,7 @@ fn read_file<T: Owned>(form: Form, name: Str, parse: fn([u8]) -> T fails error.E
   }
 }
 
-fn missing(file: Str) -> error.Error { refusal(file, "is needed, as a file") }
+fn missing(file: Str) -> error.Error { refusal(file, "is needed") }
 
 fn refusal(field: Str, take reason: error.Sentence) -> error.Error {
   error.with_field(error.bad_request(reason), field)

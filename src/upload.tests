@@ -1,3 +1,5 @@
+import ./examples { group, plan_of }
+
 fn form_of(files: [(Str, Str)]) -> Form {
   form = multipart.encode(files.map(((name, text)) => :file(name, "a.csv", "text/csv", text.bytes)))
   multipart.read_with_files(form.content_type, form.body)
@@ -24,7 +26,7 @@ fn problem(sources: Str = "tv,1", receivers: Str = "tv,2", candidates: Str = "rp
 test "every file is needed" {
   expect problem() is none
   expect plan_in(form_of([("topology", "from,to,cost\n1,2,3")])) fails e
-    and e.public_message() == "sources: is needed, as a file"
+    and e.public_message() == "sources: is needed"
 }
 
 test "a file's problem names the file" {
@@ -49,4 +51,35 @@ test "a study may reach its limits, but not pass them" {
   expect problem(lines("tv", 250) + "web,1", lines("tv", 400) + "web,2")
     == "receivers: make 100001 pairs with their sources, and the most is 100000"
   expect problem(candidates: lines("rp", 101)) == "candidates[rp]: has over 100 members"
+}
+
+test "a rerun replaces the files that it sends, and keeps the others" {
+  earlier = plan_of([(1, 2, 1)], [1], [2], [group("rp", [3])])
+  expect plan_in(form_of([("receivers", "set,router\ntv,5")]), earlier)
+    == Plan { ..earlier, receivers: [group("tv", [5])] }
+  expect plan_in(form_of([("sources", "set,router\ntv,5")]), earlier)
+    == Plan { ..earlier, sources: [group("tv", [5])] }
+  expect plan_in(form_of([("candidates", "candidate,router\nnew,5")]), earlier)
+    == Plan { ..earlier, candidates: [group("new", [5])] }
+}
+
+test "the files that a rerun keeps have to fit its new topology" {
+  earlier = plan_of([(1, 2, 1)], [1], [2], [group("rp", [3])])
+  expect plan_in(form_of([("topology", "from,to,cost\n1,2,1")]), earlier) fails e
+    and e.public_message().starts_with("candidates[rp]: router 3 isn't in the topology")
+}
+
+test "a misnamed file, or one that's sent as text, isn't ignored" {
+  earlier = plan_of([(1, 2, 1)], [1], [2], [group("rp", [3])])
+  expect plan_in(form_of([("topolgy", "from,to,cost\n1,2,1")]), earlier) fails e
+    and e.public_message() == "topolgy: isn't one of a study's files"
+
+  for (name, reason) in [
+    ("topology", "has to be sent as a file"),
+    ("links", "isn't one of the form's fields"),
+  ] {
+    sent = multipart.encode([:field(name, "links.csv")])
+    expect plan_in(multipart.read_with_files(sent.content_type, sent.body), earlier) fails refused
+      and refused.public_message() == "{name}: {reason}"
+  }
 }

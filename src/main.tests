@@ -178,6 +178,54 @@ test "a rerun ranks the changed topology, and leaves the first study as it was" 
   })
 }
 
+fn count_stored_rows() -> Int {
+  ["studies", "plans", "rankings"].sum(name => stored_rows(name).size)
+}
+
+test "a deleted study leaves nothing, and its rerun stays" with scenarios {
+  with_server(() => {
+    north = sign_up("north")
+    first = finished(north, add_study(north))
+    second = finished(north, rerun(north, first))
+    expect north.delete(first).status() == 204
+    expect north.get(first).status() == 404 and north.get("{first}/ranking.csv").status() == 404
+    expect sheet(north, "{second}/ranking.csv") == second_ranking
+    expect count_stored_rows() == 3
+  })
+}
+
+// With `only: []` there are no faults, and just the order of the server's tasks changes.
+test "a study may be deleted twice and rerun, all while it's being worked on" with scenarios {
+  with_server(() => {
+    north = sign_up("north")
+    replies = simulate(only: [], () => {
+      path = "/studies/{add_study(north).text_at("id")}"
+      tasks.map_index(3, i => if i == 0 { rerun(north, path) } else { north.delete(path) })
+    })
+
+    expect replies[1..].map(reply => reply.status()).sorted() == [204, 404]
+    wait(5s)
+    if replies[0].status() == 202 {
+      expect sheet(north, "{finished(north, replies[0])}/ranking.csv") == second_ranking
+      expect count_stored_rows() == 3
+    } else {
+      expect replies[0].status() == 404 and count_stored_rows() == 0
+    }
+  })
+}
+
+test "a campus that leaves while its study is queued leaves nothing" with scenarios {
+  with_server(() => {
+    north = sign_up("north")
+    _ = finished(north, add_study(north))
+    simulate(only: [], () => {
+      expect add_study(north).status() == 202 and north.delete("/me").status() == 204
+    })
+
+    expect becomes_true(1m, () => count_stored_rows() == 0)
+  })
+}
+
 // This runs many times, each with a different fault inside `simulate`: a crash, a power loss, a
 // full disk or a failed sync, at each write and sync in turn.
 test "whatever fails, an accepted study is finished and a retry doesn't add it twice"

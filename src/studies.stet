@@ -15,6 +15,7 @@ import ./workers
 pub fn add_routes(edit router: http.Router<Text>) {
   router.read("GET /studies", list)
   router.read("GET /studies/:id", show)
+  router.write("DELETE /studies/:id", delete)
   router.with(http.Options { max_body: 16 << 20 }, group => {
     group.write("POST /studies", create)
     group.write("POST /studies/:id/rerun", rerun)
@@ -81,4 +82,16 @@ fn add(edit state: State, edit tx: Tx, study: Study, wanted: Plan) -> Response {
   state.plans.insert(viewer.key(id), Private(tx.user_id, wanted))
   workers.queue(edit tx, id)
   Accepted(describe(id, study)).respond()
+}
+
+// If the study is still queued, its job will find nothing to do.
+fn delete(caller: SignedIn<Text>, request: Request, id: Str) -> Response {
+  database.write(request, caller, (state, tx) => {
+    viewer = access.writer_for(tx)
+    _ = viewer.study(state, id)  // This fails unless the campus has such a study.
+    state.studies.remove(viewer.key(id))
+    state.plans.remove(viewer.key(id))
+    state.rankings.remove(viewer.key(id))
+    http.empty(204)
+  })
 }

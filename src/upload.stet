@@ -15,10 +15,10 @@ pub fn title(form: Form) -> Title? {
 // A rerun passes the `earlier` plan, which stands in for each file that the form leaves out.
 pub fn plan_in(form: Form, earlier: Plan? = none) -> Plan {
   check_parts(form)
-  topology = read_file(form, "topology", input_files.topology) else earlier?.topology
-  sources = read_file(form, "sources", input_files.sources) else earlier?.sources
-  receivers = read_file(form, "receivers", input_files.receivers) else earlier?.receivers
-  candidates = read_file(form, "candidates", input_files.candidates) else earlier?.candidates
+  topology = read_file(form, "topology", input_files.topology) else copy earlier?.topology
+  sources = read_file(form, "sources", input_files.sources) else copy earlier?.sources
+  receivers = read_file(form, "receivers", input_files.receivers) else copy earlier?.receivers
+  candidates = read_file(form, "candidates", input_files.candidates) else copy earlier?.candidates
   wanted = Plan {
     topology: topology else fail missing("topology"),
     sources: sources else fail missing("sources"),

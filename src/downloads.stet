@@ -10,7 +10,11 @@ import ./state { database }
 
 pub fn add_routes(edit router: http.Router<Text>) {
   router.read("GET /studies/:id/ranking.csv", download_ranking)
-  router.read("GET /studies/:id/receivers.csv", download_receivers)
+
+  // The largest takes a few seconds, and much longer on one core that's busy with studies.
+  router.with(http.Options { time_limit: 2m }, group => {
+    group.read("GET /studies/:id/receivers.csv", download_receivers)
+  })
 }
 
 fn download_ranking(caller: SignedIn<Text>, request: Request, id: Str) -> Response {

@@ -8,7 +8,14 @@ pub data Stretch { path_cost: Cost, shortest_cost: Cost } where 1 <= shortest_co
 
 pub const no_detour = Stretch { path_cost: 1, shortest_cost: 1 }
 
+// Whether one fraction is less than the other.
+pub spec fn is_less(a: Stretch, b: Stretch) -> Bool {
+  a.path_cost * b.shortest_cost < b.path_cost * a.shortest_cost
+}
+
 pub fn Stretch.is_below(self, other: Stretch) -> Bool {
+  claim result == is_less(self, other)
+
   i128(@path_cost) * other.shortest_cost < i128(other.path_cost) * @shortest_cost
 }
 
@@ -46,11 +53,43 @@ pub type Route =
 
 // Returns one route for each pair, in the same order.
 pub fn routes_through(network: Network, candidate: Group, pairs: [Pair]) -> List<Route> {
+  claim result.size == pairs.size
+
   members = candidate.routers.map(member => network.tree_from(member))
   pairs.map(pair => route(members, pair))
 }
 
+// The receiver reaches `member`, and no other is closer, or as close with a lower number.
+spec fn is_nearest(member: Tree, members: [Tree], receiver: Router) -> Bool {
+  member.cost(receiver) is some(cost) and every other in members {
+    if other.cost(receiver) is some(other_cost) {
+      cost < other_cost or (cost == other_cost and member.root <= other.root)
+    }
+  }
+}
+
 fn route(members: [Tree], pair: Pair) -> Route {
+  claim (result is :receiver_cut_off) == members.all(member => member.cost(pair.receiver) is none)
+  claim match result {
+    :routed(used, stretch) => any member in members {
+      member.root == used
+        and is_nearest(member, members, pair.receiver)
+        and member.cost(pair.source) is some(first_leg)
+        and member.cost(pair.receiver) is some(last_leg)
+        and stretch.path_cost == first_leg + last_leg
+        and pair.shortest_cost == stretch.shortest_cost
+    }
+    :local(used) => pair.source == pair.receiver and any member in members {
+      member.root == used and is_nearest(member, members, pair.receiver)
+    }
+    :source_cut_off(used) => any member in members {
+      member.root == used
+        and is_nearest(member, members, pair.receiver)
+        and member.cost(pair.source) is none
+    }
+    :receiver_cut_off => true
+  }
+
   (index, to_receiver) = nearest(members, pair.receiver) else return :receiver_cut_off
   member = members[index]
   if pair.source == pair.receiver { return :local(member.root) }
@@ -63,8 +102,22 @@ fn route(members: [Tree], pair: Pair) -> Route {
 // Returns the position of the receiver's nearest member, and the cost to it. Equal costs go to the
 // lower router number.
 fn nearest(members: [Tree], receiver: Router) -> (Size, Cost)? {
+  claim (result is none) == members.all(member => member.cost(receiver) is none)
+  claim if result is some((at, cost)) {
+    at < members.size
+      and members[at].cost(receiver) == cost
+      and is_nearest(members[at], members, receiver)
+  }
+
   var best: (Size, Cost)? = none
   for index, member in members {
+    invariant (best is none) == members[..index].all(seen => seen.cost(receiver) is none)
+    invariant if best is some((at, least)) {
+      at < index
+        and members[at].cost(receiver) == least
+        and is_nearest(members[at], members[..index], receiver)
+    }
+
     cost = member.cost(receiver) else continue
     if best is some((at, least)) and (least, members[at].root) <= (cost, member.root) { continue }
     best = (index, cost)

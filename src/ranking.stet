@@ -1,7 +1,7 @@
 // Scores each candidate, and puts them in order.
 import ./network { Network }
 import ./plan { Name, Plan }
-import ./routing { Route, Stretch }
+import ./routing { Route, Stretch, is_less }
 
 // A candidate that leaves any pair without a path has no stretch or cost, only a count of those.
 pub type Score = reachable(worst: Stretch, total_cost: Int) | unreachable(cut_off_pairs: Int)
@@ -10,6 +10,17 @@ pub data Entry { name: Name, score: Score }
 
 // Returns an entry for each candidate, best first.
 pub fn rank(wanted: Plan) -> List<Entry> {
+  claim result.size == wanted.candidates.size
+  claim every candidate in wanted.candidates { result.any(entry => entry.name == candidate.name) }
+  claim every i in 0..result.size {
+    every j in i + 1..result.size { may_precede(result[i], result[j]) }
+  }
+
+  // A team that reads from the top never meets a candidate that fails before one that works.
+  claim every i in 1..result.size {
+    if result[i].score is :reachable(_, _) { result[i - 1].score is :reachable(_, _) }
+  }
+
   network = Network(wanted.topology)
   pairs = routing.pairs_of(network, wanted)
   best_first(wanted.candidates.map(candidate => Entry {
@@ -18,12 +29,44 @@ pub fn rank(wanted: Plan) -> List<Entry> {
   }))
 }
 
+spec fn is_cut_off(route: Route) -> Bool { route is :source_cut_off(_) | :receiver_cut_off }
+
+spec fn cost_of(route: Route) -> Int {
+  if route is :routed(_, stretch) { stretch.path_cost } else { 0 }
+}
+
+// No route's stretch is above `worst`, and unless that's one, some route has it.
+spec fn is_worst(worst: Stretch, routes: [Route]) -> Bool {
+  routes.all(route => if route is :routed(_, stretch) { not is_less(worst, stretch) } else { true })
+    and (worst == routing.no_detour
+      or routes.any(route => route is :routed(_, stretch) and stretch == worst))
+}
+
 fn score_of(routes: [Route]) -> Score {
+  claim match result {
+    :reachable(worst, total_cost) =>
+      not routes.any(is_cut_off) and is_worst(worst, routes) and total_cost == routes.sum(cost_of)
+    :unreachable(cut_off_pairs) => cut_off_pairs > 0 and cut_off_pairs == routes.count(is_cut_off)
+  }
+
   var worst = routing.no_detour, total_cost = 0, cut_off_pairs = 0
-  for route in routes {
+  for index, route in routes {
+    invariant is_worst(worst, routes[..index])
+    invariant total_cost == routes[..index].sum(cost_of)
+    invariant cut_off_pairs == routes[..index].count(is_cut_off)
+
     match route {
       :routed(_, stretch) => {
-        if worst.is_below(stretch) { worst = stretch }
+        if worst.is_below(stretch) {
+          prove every earlier: Stretch {
+            if is_less(stretch, earlier) { is_less(worst, earlier) }
+          } by {
+            routing.order_is_transitive(stretch, worst, earlier)
+          }
+
+          worst = stretch
+        }
+
         total_cost += stretch.path_cost
       }
       :local(_) => {}
@@ -34,7 +77,44 @@ fn score_of(routes: [Route]) -> Score {
   if cut_off_pairs > 0 { :unreachable(cut_off_pairs) } else { :reachable(worst, total_cost) }
 }
 
+// The spec's order: by worst stretch, then total cost, then name, with the unreachable last.
+spec fn may_precede(a: Entry, b: Entry) -> Bool {
+  :reachable(b_worst, b_total) = b.score else return a.score is :reachable(_, _) or a.name <= b.name
+  :reachable(a_worst, a_total) = a.score else return false
+  is_less(a_worst, b_worst)
+    or (not is_less(b_worst, a_worst)
+      and (a_total < b_total or (a_total == b_total and a.name <= b.name)))
+}
+
+proof fn ahead_is_transitive(a: Entry, b: Entry, c: Entry) {
+  claim if is_ahead(a, c) { is_ahead(a, b) or is_ahead(b, c) }
+
+  if (a.score, b.score, c.score) is (:reachable(x, _), :reachable(y, _), :reachable(z, _)) {
+    routing.order_is_transitive(x, y, z)
+    routing.order_is_transitive(y, z, x)
+    routing.order_is_transitive(z, x, y)
+    routing.order_is_transitive(y, x, z)
+    routing.order_is_transitive(x, z, y)
+    routing.order_is_transitive(z, y, x)
+  }
+}
+
 fn best_first(take entries: List<Entry>) -> List<Entry> {
+  claim is_permutation(result, old entries)
+  claim every i in 0..result.size {
+    every j in i + 1..result.size { may_precede(result[i], result[j]) }
+  }
+
+  prove every a in entries {
+    every b in entries {
+      every c in entries {
+        if is_ahead(a, c) { is_ahead(a, b) or is_ahead(b, c) }
+      }
+    }
+  } by {
+    ahead_is_transitive(a, b, c)
+  }
+
   entries.sort_with(is_ahead)
   entries
 }

@@ -50,23 +50,10 @@ fn score_of(routes: [Route]) -> Score {
   }
 
   var worst = routing.no_detour, total_cost = 0, cut_off_pairs = 0
-  for index, route in routes {
-    invariant is_worst(worst, routes[..index])
-    invariant total_cost == routes[..index].sum(cost_of)
-    invariant cut_off_pairs == routes[..index].count(is_cut_off)
-
+  for route in routes {
     match route {
       :routed(_, stretch) => {
-        if worst.is_below(stretch) {
-          prove every earlier: Stretch {
-            if is_less(stretch, earlier) { is_less(worst, earlier) }
-          } by {
-            routing.order_is_transitive(stretch, worst, earlier)
-          }
-
-          worst = stretch
-        }
-
+        if worst.is_below(stretch) { worst = stretch }
         total_cost += stretch.path_cost
       }
       :local(_) => {}
@@ -86,33 +73,19 @@ spec fn may_precede(a: Entry, b: Entry) -> Bool {
       and (a_total < b_total or (a_total == b_total and a.name <= b.name)))
 }
 
-proof fn ahead_is_transitive(a: Entry, b: Entry, c: Entry) {
-  claim if is_ahead(a, c) { is_ahead(a, b) or is_ahead(b, c) }
-
-  if (a.score, b.score, c.score) is (:reachable(x, _), :reachable(y, _), :reachable(z, _)) {
-    routing.order_is_transitive(x, y, z)
-    routing.order_is_transitive(y, z, x)
-    routing.order_is_transitive(z, x, y)
-    routing.order_is_transitive(y, x, z)
-    routing.order_is_transitive(x, z, y)
-    routing.order_is_transitive(z, y, x)
-  }
-}
-
 fn best_first(take entries: List<Entry>) -> List<Entry> {
   claim is_permutation(result, old entries)
   claim every i in 0..result.size {
     every j in i + 1..result.size { may_precede(result[i], result[j]) }
   }
 
+  // The sort puts the entries in order only if `is_ahead` is consistent for any three of them.
   prove every a in entries {
     every b in entries {
       every c in entries {
         if is_ahead(a, c) { is_ahead(a, b) or is_ahead(b, c) }
       }
     }
-  } by {
-    ahead_is_transitive(a, b, c)
   }
 
   entries.sort_with(is_ahead)

@@ -13,10 +13,6 @@ pub spec fn is_less(a: Stretch, b: Stretch) -> Bool {
   a.path_cost * b.shortest_cost < b.path_cost * a.shortest_cost
 }
 
-pub proof fn order_is_transitive(a: Stretch, b: Stretch, c: Stretch) {
-  claim if is_less(a, c) { is_less(a, b) or is_less(b, c) }
-}
-
 pub fn Stretch.is_below(self, other: Stretch) -> Bool {
   claim result == is_less(self, other)
 

@@ -34,3 +34,13 @@
 - A repeated line among the sources, receivers or candidates counts once. A router that's in two
   receiver sets counts in each.
 - Of several links between two routers, the cheapest is used.
+- An upload is refused if it names a router that isn't in the topology, or a set that lacks sources
+  or receivers, since that's most likely a typo. That includes the files that a rerun keeps, so a
+  router that loses its last link stays in the topology as a line such as `9,,`.
+- A form with a file or a field that isn't a study's is refused, and so is a file that's sent as text.
+- An upload that repeats an `idempotency-key` adds nothing, and gets 409 `already_done`.
+- Studies are listed newest first. A rerun has `rerun_of`, and outlasts the study that it names.
+- Three studies run at once, and at most two of one campus's. Campuses take turns at a free worker.
+  Deleting a study doesn't stop work that has begun, but its result is dropped.
+- A study is `failed` only if the program panics on it, or it takes five minutes of CPU time.
+- In a download, a name that a spreadsheet would run or turn into a number has a `'` before it.

@@ -1,3 +1,85 @@
 # Shared Tree Stretch Studies
 
-An HTTP service that helps a campus network team choose where its multicast rendezvous point goes.
+An HTTP service that helps a campus network team choose where its multicast rendezvous point (RP)
+goes. The team uploads its topology, sources, receivers and candidate placements, and a background
+study ranks the candidates by their worst *stretch*: a receiver's path cost through the RP, divided
+by its shortest-path cost. NOTES.md has the rules, and what was decided where the spec is silent.
+
+## Running it
+
+    stet build && tmp/main
+
+It listens on 127.0.0.1:8080 and saves to data/. `HOST`, `PORT` and `DATA` change those, and `HOSTS`
+lists any names that it's called by. From this folder:
+
+    field() { sed -E "s/.*\"$1\":\"([^\"]*)\".*/\1/"; }
+    TOKEN=$(curl -s 127.0.0.1:8080/join --json '{"name":"north","password":"a long password"}' | field token)
+    api() { target=$1; shift; curl -s -H "Authorization: Bearer $TOKEN" "127.0.0.1:8080$target" "$@"; }
+
+    ID=$(api /studies -F title=Spring -F topology=@example/topology.csv -F sources=@example/sources.csv \
+      -F receivers=@example/receivers.csv -F candidates=@example/candidates.csv | field id)
+    sleep 1; api /studies/$ID/ranking.csv
+    api "/studies/$ID/receivers.csv?candidate=library"
+    api /studies/$ID/rerun -F topology=@example/new-topology.csv
+
+The ranking is:
+
+    rank,candidate,status,worst_stretch,total_cost,cut_off_pairs
+    1,core-pair,reachable,1.0000,40,0
+    2,library,reachable,1.2500,45,0
+    3,dorms,reachable,2.2500,65,0
+    4,annex,unreachable,,,2
+
+## Routes
+
+| Route | What it does |
+|-|-|
+| `POST /join`, `POST /login` | Take a `name` and a `password`, and return a bearer `token`. An account is one campus |
+| `POST /logout`, `DELETE /me` | End the session, or delete the account and its studies (send the `password`) |
+| `POST /studies` | Takes a multipart form with a `title` and the four files, and queues a study |
+| `GET /studies`, `GET /studies/:id` | Show each study's `status`: `queued`, and then `done` or `failed` |
+| `GET /studies/:id/ranking.csv` | The candidates, best first. Both downloads get 409 unless the study is done |
+| `GET /studies/:id/receivers.csv` | The RP, costs and stretch of each source and receiver pair, for `?candidate=NAME` or else the best one |
+| `POST /studies/:id/rerun` | Queues a new study. Its form has only the files, or the title, that have changed |
+| `DELETE /studies/:id` | Deletes a study, even one that's queued |
+| `GET /healthz` | Says whether the server is ready |
+
+A pair's status is `routed`, `local` (on its source's own router), `receiver_cut_off` or
+`source_cut_off`. A number that doesn't exist is an empty cell.
+
+## Files
+
+Each is UTF-8 CSV with a header, and other columns are ignored. A router is a number from 0 to
+4,294,967,295, and a name has up to 100 bytes.
+
+| File | Columns | A line is | Most lines |
+|-|-|-|-:|
+| `topology` | `from,to,cost` | A two-way link that costs 1 to 16,777,215, or, as in `9,,`, a router with no links | 50,000 |
+| `sources` | `set,router` | A router that sends to all of that set's receivers | 1,000 |
+| `receivers` | `set,router` | A router that receives that set's traffic | 100,000 |
+| `candidates` | `candidate,router` | A placement. Lines that share a name make an anycast set | 2,000 |
+
+A study may have 10,000 routers, 100,000 source and receiver pairs, 100 members in an anycast set
+and 16 MiB of files. The largest takes about 12 seconds. A campus may keep 500 studies.
+
+## What's proved, and what isn't
+
+**Proved,** for every study that finishes:
+- Given the path costs, a receiver uses its nearest member, with equal costs going to the lower
+  router number. Unless it's on its source's router, its stretch is the cost from the source to that
+  member and on to it, over the shortest cost. It's `receiver_cut_off` exactly when it reaches no
+  member.
+- Given those routes, a candidate's numbers are the worst stretch and the sum of the path costs. It
+  has none exactly when some pair is cut off.
+- The ranking has every candidate, in order of worst stretch, total cost and name, with the
+  unreachable ones last.
+- A request can open only its own campus's stored rows. That trusts sign-in, and leaves out the
+  workers, which read a plan for the campus that queued it.
+
+**Checked at run time:** no stretch is below one, no router is listed twice in a set, a campus
+changes only its own rows, and a study's files and ranking are never edited.
+
+**Only tested:** finding the shortest paths, pairing sources with receivers, and passing each step's
+answer to the next (all against a slow model of the whole ranking); reading the files; writing and
+rounding the sheets; reruns; finishing after a crash or a full disk; and that one campus's backlog
+doesn't hold up another.

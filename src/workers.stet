@@ -13,7 +13,7 @@ import ./plan { Plan }
 import ./ranking { Entry }
 import ./state { database, State }
 
-// The fields are private, so that only `queue` can say which campus a job reads for.
+// Other modules can't build one, so only `queue` can say which campus a job reads for.
 pub type Run { pub readonly campus: Text, pub readonly study: Text }
 Run is Json { is_saved = true }
 

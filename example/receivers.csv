@@ -1,0 +1,3 @@
+set,router
+lectures,4
+lectures,5

@@ -1,0 +1,2 @@
+set,router
+lectures,1

@@ -1,4 +1,5 @@
 import ./examples { group, plan_of }
+import ./model
 
 test "a candidate's name can't run as a formula, or spill into another cell" {
   entries = ["=1+1", "a,b"].map(name => Entry { name, score: :unreachable(1) })
@@ -15,4 +16,88 @@ test "each kind of route has its own row, with only the numbers that exist" {
     "rp,tv,1,4,source_cut_off,5,,,",
     "rp,tv,1,9,receiver_cut_off,,,,",
   ]
+}
+
+// 33/32 is 1.03125, which rounding to even would take down, and 35/32 is 1.09375.
+test "a stretch that's exactly halfway between two shown values is rounded up in both sheets" {
+  links: List<(plan.Router, plan.Router, plan.LinkCost)> = [
+    (1, 2, 32),
+    (1, 3, 16),
+    (3, 2, 17),
+    (1, 4, 16),
+    (4, 2, 19),
+  ]
+  wanted = plan_of(links, [1], [2], [group("a", [3]), group("b", [4])])
+  expect lines_of(ranking_sheet(ranking.rank(wanted)))
+    == ["1,a,reachable,1.0313,33,0", "2,b,reachable,1.0938,35,0"]
+  expect wanted.candidates.flat_map(candidate => lines_of(receivers_sheet(wanted, candidate)))
+    == ["a,tv,1,2,routed,3,33,32,1.0313", "b,tv,1,2,routed,4,35,32,1.0938"]
+}
+
+// Returns the lines under the header.
+fn lines_of(take sheet: csv.Writer) -> List<Text> {
+  sheet.take_text().lines()[1..].map(line => "{line}")
+}
+
+fn cell<T: Shown>(number: T?) -> Text { number.map(it => "{it}") else "" }
+
+// Rounds to four places, with a half going up.
+fn four_places(stretch: F64) -> Text {
+  units = (stretch * 10_000.0).round().to_int() else panic("a stretch is finite")
+  "{units / 10_000}.{(units % 10_000).zero_pad(4)}"
+}
+
+fn modeled_status(row: model.Row) -> Str {
+  if row.member is none { return "receiver_cut_off" }
+  if row.path_cost is none { return "source_cut_off" }
+  if row.source == row.receiver { "local" } else { "routed" }
+}
+
+test "every row of both sheets matches a slow model" {
+  var statuses = Set<Text>()
+  for seed in 0..500 {
+    wanted = model.any_plan(u32(seed))
+    var ranked = List<Text>()
+    for index, it in model.standings(wanted) {
+      numbers = if it.is_cut_off {
+        "unreachable,,"
+      } else {
+        "reachable,{four_places(it.worst)},{it.total_cost}"
+      }
+
+      ranked.push("{index + 1},{it.name},{numbers},{it.cut_off_pairs}")
+    }
+
+    expect lines_of(ranking_sheet(ranking.rank(wanted))) == ranked
+
+    costs = model.all_costs(wanted.topology)
+    for candidate in wanted.candidates {
+      rows = model.rows(wanted, costs, candidate)
+      for row in rows { statuses.add(modeled_status(row)) }
+      expect lines_of(receivers_sheet(wanted, candidate)) == rows.map(row => {
+        labels = "{candidate.name},{row.set},{row.source},{row.receiver},{modeled_status(row)}"
+        numbers = "{cell(row.member)},{cell(row.path_cost)},{cell(row.shortest_cost)}"
+        "{labels},{numbers},{row.stretch().map(four_places) else ""}"
+      })
+    }
+  }
+
+  expect statuses.size == 4
+}
+
+// receivers.csv is worked out again at each download, so it could drift from the stored ranking.
+test "each candidate's receivers add up to its line in the ranking" (seed: u32) {
+  wanted = model.any_plan(seed)
+  for line in lines_of(ranking_sheet(ranking.rank(wanted))) {
+    [_, name, _, worst, total_cost, cut_off_pairs] = line.split(',').list() else panic("six cells")
+    candidate = plan.find(wanted.candidates, name) else panic("the plan has this candidate")
+    rows = csv.rows(lines_of(receivers_sheet(wanted, candidate)).join("\n"), ',')
+    expect cut_off_pairs.to_int() == rows.count(row => row[4].ends_with("cut_off"))
+    if cut_off_pairs == "0" {
+      expect total_cost.to_int() == rows.filter_map(row => row[6].to_int()).sum()
+      expect rows.max_by(row => row[8].to_float() else 0.0) is some(row) and row[8] == worst
+    } else {
+      expect worst == "" and total_cost == ""
+    }
+  }
 }

@@ -60,3 +60,10 @@ test "stretches are compared exactly, and rounded only to be shown" {
   expect low.rounded().text() == "1.0000" and stretch(5, 3).rounded().text() == "1.6667"
   expect stretch(1_000_000_000_000, 1).rounded().text() == "1000000000000.0000"
 }
+
+test "a half is rounded up, and anything less is rounded down" {
+  expect stretch(20_001, 20_000).rounded().text() == "1.0001"
+  expect stretch(20_003, 20_000).rounded().text() == "1.0002"
+  expect stretch(39_999, 20_000).rounded().text() == "2.0000"
+  expect stretch(300_014_999_999, 300_000_000_000).rounded().text() == "1.0000"
+}

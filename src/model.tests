@@ -1,0 +1,121 @@
+// A slow model of a study, written from the spec's words. It calls none of the program's code.
+import random
+import ./examples { group }
+import ./plan { Group, Link, Plan, Router, Topology }
+
+pub type Costs = Map<(Router, Router), Int>
+
+// Returns the cost between each two routers that have a path, by Floyd and Warshall's method.
+pub fn all_costs(topology: Topology) -> Costs {
+  var costs = Map<(Router, Router), Int>()
+  for router in topology.routers { costs[(router, router)] = 0 }
+  for link in topology.links {
+    for ends in [(link.from, link.to), (link.to, link.from)] {
+      costs[ends] = min(costs.get(ends) else link.cost, link.cost)
+    }
+  }
+
+  for via in topology.routers {
+    for from in topology.routers {
+      for to in topology.routers {
+        cost = (costs.get((from, via)) else continue) + (costs.get((via, to)) else continue)
+        costs[(from, to)] = min(costs.get((from, to)) else cost, cost)
+      }
+    }
+  }
+
+  costs
+}
+
+// What a candidate does for one source and one receiver. A number that doesn't exist is none.
+pub data Row {
+  set: Text,
+  source: Router,
+  receiver: Router,
+  member: Router?,
+  path_cost: Int?,
+  shortest_cost: Int?,
+}
+
+pub fn rows(wanted: Plan, costs: Costs, candidate: Group) -> List<Row> {
+  var found = List<Row>()
+  for sources in wanted.sources {
+    receivers =
+      wanted.receivers.filter(set => set.name == sources.name).flat_map(set => set.routers)
+    for source in sources.routers {
+      for receiver in receivers {
+        reached =
+          candidate.routers.filter_map(member => (try costs.get((receiver, member)), member))
+        member = reached.min().map(nearest => nearest.1)
+        found.push(Row {
+          set: sources.name,
+          source,
+          receiver,
+          member,
+          path_cost: path_cost(costs, source, member, receiver),
+          shortest_cost: costs.get((source, receiver)),
+        })
+      }
+    }
+  }
+
+  found
+}
+
+fn path_cost(costs: Costs, source: Router, member: Router?, receiver: Router) -> Int? {
+  via = try member
+  if source == receiver { return 0 }
+  (try costs.get((source, via))) + (try costs.get((via, receiver)))
+}
+
+// Floats are exact enough here, since the costs are small.
+pub fn Row.stretch(self) -> F64? {
+  (path, shortest) = (try @path_cost, try @shortest_cost)
+  if path == 0 { 1.0 } else { F64(path) / F64(shortest) }
+}
+
+// Sorting by the first four fields ranks the candidates.
+pub data Standing { is_cut_off: Bool, worst: F64, total_cost: Int, name: Text, cut_off_pairs: Int }
+
+// Returns the candidates, best first.
+pub fn standings(wanted: Plan) -> List<Standing> {
+  costs = all_costs(wanted.topology)
+  wanted.candidates
+    .map(candidate => standing(candidate.name, rows(wanted, costs, candidate)))
+    .sorted_by(it => (it.is_cut_off, it.worst, it.total_cost, it.name[..]))
+}
+
+fn standing(name: Str, found: [Row]) -> Standing {
+  cut_off_pairs = found.count(row => row.path_cost is none)
+  if cut_off_pairs > 0 {
+    return Standing { is_cut_off: true, worst: 0.0, total_cost: 0, name, cut_off_pairs }
+  }
+
+  var worst = 1.0
+  for stretch in found.filter_map(row => row.stretch()) { worst = max(worst, stretch) }
+  total_cost = found.filter_map(row => row.path_cost).sum()
+  Standing { is_cut_off: false, worst, total_cost, name, cut_off_pairs }
+}
+
+fn any_group(edit rng: random.Rng, name: Str, routers: [Router]) -> Group {
+  chosen = List.filled_by(1 + rng.below(3), _ => routers[rng.below(routers.size)])
+  group(name, Set.of(chosen).keys().sorted())
+}
+
+// Few routers and small costs make ties and islands common.
+pub fn any_plan(seed: u32) -> Plan {
+  var rng = random.new(seed), routers: List<Router> = [0, 3, 10, 11, 200, 7_000, 4_294_967_295]
+  rng.shuffle(edit routers)
+  links = List.filled_by(rng.below(16), _ => Link {
+    from: routers[rng.below(7)],
+    to: routers[rng.below(7)],
+    cost: 1 + rng.below(4),
+  })
+
+  Plan {
+    sources: ["tv", "web"].map(name => any_group(edit rng, name, routers)),
+    receivers: ["web", "tv"].map(name => any_group(edit rng, name, routers)),
+    candidates: ["d", "a", "E", "c", "b"].map(name => any_group(edit rng, name, routers)),
+    topology: Topology { routers, links },
+  }
+}

@@ -40,7 +40,8 @@
 - A form with a file or a field that isn't a study's is refused, and so is a file that's sent as text.
 - An upload that repeats an `idempotency-key` adds nothing, and gets 409 `already_done`.
 - Studies are listed newest first. A rerun has `rerun_of`, and outlasts the study that it names.
-- Three studies run at once, and at most two of one campus's. Campuses take turns at a free worker.
+- Three studies run at once, and at most two of one campus's. Campuses take turns at a free worker,
+  though not always evenly: of two with backlogs, one may keep two workers and the other one.
   Deleting a study doesn't stop work that has begun, but its result is dropped.
 - A study is `failed` only if the program panics on it, or it takes five minutes of CPU time.
 - In a download, a name that a spreadsheet would run or turn into a number has a `'` before it.

@@ -253,6 +253,61 @@ test "whatever fails, an accepted study is finished and a retry doesn't add it t
   })
 }
 
+fn count_done(client: TestClient) -> Int { client.get("/studies").body.count(`"status":"done"`) }
+
+const backlog = 24
+
+// A study takes no time in a scene, but it holds its worker until its result is saved. So on a disk
+// that takes a second to sync, each worker finishes at most one study a second.
+fn with_backlogs(scenario: fn(TestClient, TestClient, TestClient)) {
+  with_server(() => {
+    (north, south, east) = (sign_up("north"), sign_up("south"), sign_up("east"))
+    set_disk_fault(:slow(1s))
+    for campus in [north, south] {
+      expect tasks.map_index(backlog, _ => add_study(campus).status()).all(status => status == 202)
+    }
+
+    scenario(north, south, east)
+  })
+}
+
+test "two campuses with backlogs take turns at the workers" with scenarios {
+  with_backlogs((north, south, _) => {
+    wait(2500ms)  // From here on, each look falls between two syncs.
+    var done = [count_done(north), count_done(south)]
+    expect done.all(count => count < backlog / 2)
+    while done.all(count => count < backlog - 2) {
+      wait(1s)
+      now = [count_done(north), count_done(south)]
+      expect [now[0] - done[0], now[1] - done[1]].sorted() == [1, 2]
+      done = now
+    }
+
+    expect becomes_true(30s, () => count_done(north) + count_done(south) == 2 * backlog)
+  })
+}
+
+// The limit of two workers for a campus isn't enough here, since two backlogs can fill all three.
+test "a third campus doesn't wait for two others' backlogs" with scenarios {
+  with_backlogs((north, south, east) => {
+    id = add_study(east).text_at("id")
+    expect becomes_true(4s, () => is_done(east, id))
+    expect count_done(north) < backlog / 2 and count_done(south) < backlog / 2
+  })
+}
+
+test "a campus that's alone still leaves a worker free" with scenarios {
+  with_server(() => {
+    north = sign_up("north")
+    set_disk_fault(:slow(1s))
+    expect tasks.map_index(backlog, _ => add_study(north).status()).all(status => status == 202)
+    wait(2500ms)
+    done = count_done(north)
+    wait(5s)
+    expect count_done(north) == done + 2 * 5
+  })
+}
+
 fn set_up_customer(name: Str) -> Customer {
   (owner, spare) = (sign_up(name), log_in(name))
   path = finished(owner, add_study(owner, "{name}'s core", more_candidates: "{name},1"))

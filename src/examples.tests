@@ -3,20 +3,20 @@ import ./plan { Group, Link, LinkCost, Plan, Router, Topology }
 
 pub fn group(name: Str, routers: [Router]) -> Group { Group { name, routers: copy routers } }
 
-// Routers 1 to 9, with these links, and one set called "tv".
+// Routers 1 to 9, with these links.
+pub fn topology_of(links: [(Router, Router, LinkCost)]) -> Topology {
+  Topology {
+    routers: [1, 2, 3, 4, 5, 6, 7, 8, 9],
+    links: links.map(((from, to, cost)) => Link { from, to, cost }),
+  }
+}
+
+// That topology, and one set called "tv".
 pub fn plan_of(
   links: [(Router, Router, LinkCost)],
   sources: [Router],
   receivers: [Router],
-  candidates: [Group] = [],
+  candidates: [Group] = [Group { name: "rp", routers: [1] }],
 ) -> Plan {
-  Plan {
-    topology: Topology {
-      routers: [1, 2, 3, 4, 5, 6, 7, 8, 9],
-      links: links.map(((from, to, cost)) => Link { from, to, cost }),
-    },
-    sources: [group("tv", sources)],
-    receivers: [group("tv", receivers)],
-    candidates: copy candidates,
-  }
+  Plan(topology_of(links), [group("tv", sources)], [group("tv", receivers)], copy candidates)
 }

@@ -112,10 +112,10 @@ pub fn any_plan(seed: u32) -> Plan {
     cost: 1 + rng.below(4),
   })
 
-  Plan {
+  Plan(
+    Topology { routers, links },
     sources: ["tv", "web"].map(name => any_group(edit rng, name, routers)),
     receivers: ["web", "tv"].map(name => any_group(edit rng, name, routers)),
     candidates: ["d", "a", "E", "c", "b"].map(name => any_group(edit rng, name, routers)),
-    topology: Topology { routers, links },
-  }
+  )
 }

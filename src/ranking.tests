@@ -1,4 +1,4 @@
-import ./examples { group, plan_of }
+import ./examples { group, plan_of, topology_of }
 import ./model { Standing }
 import ./plan { Router }
 
@@ -29,14 +29,12 @@ test "equal stretches are ranked by total cost before name" {
 }
 
 test "a candidate that any receiver can't reach is last, with no numbers" {
-  var wanted = plan_of(
-    [(1, 2, 1), (2, 3, 900), (4, 5, 1)],
-    sources: [1],
-    receivers: [2],
+  wanted = Plan(
+    topology_of([(1, 2, 1), (2, 3, 900), (4, 5, 1)]),
+    sources: [group("tv", [1]), group("web", [4])],
+    receivers: [group("tv", [2]), group("web", [5])],
     candidates: [group("b", [1]), group("a", [9]), group("z", [3, 4])],
   )
-  wanted.sources.push(group("web", [4]))
-  wanted.receivers.push(group("web", [5]))
   expect summary(wanted) == ["z 1801.0000 1802", "a misses 2", "b misses 1"]
 }
 

@@ -32,10 +32,10 @@ pub data Pair { set: Name, source: Router, receiver: Router, shortest_cost: Cost
 pub fn pairs_of(network: Network, wanted: Plan) -> List<Pair> {
   var pairs = List<Pair>()
   for set in wanted.sources {
-    receivers = plan.find(wanted.receivers, set.name) else panic("each set has receivers")
+    receivers = wanted.receivers_of(set)
     for source in set.routers {
       tree = network.tree_from(source)
-      for receiver in receivers.routers {
+      for receiver in receivers {
         pairs.push(Pair { set: set.name, source, receiver, shortest_cost: tree.cost(receiver) })
       }
     }

@@ -1,4 +1,4 @@
-import ./examples { group, plan_of }
+import ./examples { group, plan_of, topology_of }
 
 fn routes(wanted: Plan, members: [Router]) -> List<Route> {
   network = Network(wanted.topology)
@@ -44,9 +44,12 @@ test "a receiver on its source's router is local, if it can reach the candidate"
 }
 
 test "each source is paired with the receivers of its own set" {
-  var wanted = plan_of([(1, 3, 1)], sources: [1, 2], receivers: [3])
-  wanted.sources.push(group("web", [4]))
-  wanted.receivers.push(group("web", [5, 6]))
+  wanted = Plan(
+    topology_of([(1, 3, 1)]),
+    sources: [group("tv", [1, 2]), group("web", [4])],
+    receivers: [group("tv", [3]), group("web", [5, 6])],
+    candidates: [group("rp", [1])],
+  )
   pairs = pairs_of(Network(wanted.topology), wanted)
   expect pairs.map(pair => "{pair.set} {pair.source} {pair.receiver}")
     == ["tv 1 3", "tv 2 3", "web 4 5", "web 4 6"]

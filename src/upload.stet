@@ -2,7 +2,7 @@
 import error
 import multipart { Form }
 import ./input_files
-import ./plan { Group, Plan, Router, max_members, max_pairs }
+import ./plan { Group, Plan, max_members, max_pairs }
 import ./state { Title }
 
 // Returns none if the form has no title, or a browser sent it blank.
@@ -19,15 +19,16 @@ pub fn plan_in(form: Form, earlier: Plan? = none) -> Plan {
   sources = read_file(form, "sources", input_files.sources) else copy earlier?.sources
   receivers = read_file(form, "receivers", input_files.receivers) else copy earlier?.receivers
   candidates = read_file(form, "candidates", input_files.candidates) else copy earlier?.candidates
-  wanted = Plan {
-    topology: topology else fail missing("topology"),
-    sources: sources else fail missing("sources"),
-    receivers: receivers else fail missing("receivers"),
-    candidates: candidates else fail missing("candidates"),
+  wanted = Plan(
+    topology else fail missing("topology"),
+    sources else fail missing("sources"),
+    receivers else fail missing("receivers"),
+    candidates else fail missing("candidates"),
+  ) catch plan.Problem(problem) {
+    fail refusal_for(problem)
   }
 
-  check_routers(wanted)
-  check_sets(wanted)
+  check_pairs(wanted)
   check_candidates(wanted.candidates)
   wanted
 }
@@ -64,37 +65,22 @@ fn refusal(field: Str, take reason: error.Sentence) -> error.Error {
   error.with_field(error.bad_request(reason), field)
 }
 
-// A mistyped number would otherwise pass for a router that's cut off, and spoil the ranking.
-fn check_routers(wanted: Plan) {
-  known = Set.of(wanted.topology.routers)
-  check_known(known, "sources", wanted.sources)
-  check_known(known, "receivers", wanted.receivers)
-  check_known(known, "candidates", wanted.candidates)
-}
-
-fn check_known(known: Set<Router>, file: Str, groups: [Group]) {
-  for group in groups {
-    stray = group.routers.first_where(router => not known.has(router)) else continue
-    fail refusal(
-      "{file}[{group.name}]",
+fn refusal_for(problem: plan.Problem) -> error.Error {
+  match problem {
+    :unknown_router(file, group, stray) => refusal(
+      "{file.name}[{group}]",
       "router {stray} isn't in the topology. If it has no links, add the line '{stray},,' there",
     )
+    :no_receivers(set) => refusal("sources[{set}]", "this set has no receivers")
+    :no_sources(set) => refusal("receivers[{set}]", "this set has no sources")
+    :too_large | :unknown_end(_) | :repeated_name(_) | :no_candidates =>
+      panic("no file is read that way")
   }
 }
 
-fn check_sets(wanted: Plan) {
+fn check_pairs(wanted: Plan) {
   var pairs = 0
-  for set in wanted.sources {
-    receivers = plan.find(wanted.receivers, set.name)
-      else fail refusal("sources[{set.name}]", "this set has no receivers")
-    pairs += set.routers.size * receivers.routers.size
-  }
-
-  for set in wanted.receivers {
-    if plan.find(wanted.sources, set.name) is none {
-      fail refusal("receivers[{set.name}]", "this set has no sources")
-    }
-  }
+  for set in wanted.sources { pairs += set.routers.size * wanted.receivers_of(set).size }
 
   if pairs > max_pairs {
     fail refusal("receivers", "make {pairs} pairs with their sources, and the most is {max_pairs}")

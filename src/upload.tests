@@ -56,11 +56,11 @@ test "a study may reach its limits, but not pass them" {
 test "a rerun replaces the files that it sends, and keeps the others" {
   earlier = plan_of([(1, 2, 1)], [1], [2], [group("rp", [3])])
   expect plan_in(form_of([("receivers", "set,router\ntv,5")]), earlier)
-    == Plan { ..earlier, receivers: [group("tv", [5])] }
+    == plan_of([(1, 2, 1)], [1], [5], [group("rp", [3])])
   expect plan_in(form_of([("sources", "set,router\ntv,5")]), earlier)
-    == Plan { ..earlier, sources: [group("tv", [5])] }
+    == plan_of([(1, 2, 1)], [5], [2], [group("rp", [3])])
   expect plan_in(form_of([("candidates", "candidate,router\nnew,5")]), earlier)
-    == Plan { ..earlier, candidates: [group("new", [5])] }
+    == plan_of([(1, 2, 1)], [1], [2], [group("new", [5])])
 }
 
 test "the files that a rerun keeps have to fit its new topology" {

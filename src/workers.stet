@@ -9,7 +9,6 @@ import server/jobs
 import server/private_rows { Private }
 import server/saved_state { Tx }
 import ./access
-import ./plan { Plan }
 import ./ranking { Entry }
 import ./state { database, State }
 
@@ -63,15 +62,12 @@ type Outcome = ranked(List<Entry>) | failed | deleted
 
 fn work_on(job: Run) -> Outcome {
   wanted = access.plan_for_job(database.state(), job) else return :deleted
-  attempt(wanted)
+  attempt(() => ranking.rank(wanted))
 }
 
 // Fails if another try might go better, and the queue then makes one.
-fn attempt(wanted: Plan) -> Outcome {
-  entries = tasks.isolated(
-    study_limits,
-    () => cores.compute(() => ranking.rank(wanted)),
-  ) catch tasks.StopReport(report) {
+fn attempt(rank: pure fn() -> List<Entry>) -> Outcome {
+  entries = tasks.isolated(study_limits, () => cores.compute(rank)) catch tasks.StopReport(report) {
     match report.reason {
       :panic | :cpu => return :failed
       :memory | :canceled | :shutdown => fail error.unavailable("the study was stopped")

@@ -1,10 +1,8 @@
 import sim
-import ./examples { group, plan_of }
 
 test "a study that panics is marked as failed, and isn't tried forever" {
   sim.allow_panics(1)
-  unknown_router = plan_of([], [1], [2], [group("rp", [77])])
-  expect attempt(unknown_router) is :failed
+  expect attempt(() => panic("a fault in the ranking")) is :failed
 }
 
 test "nothing is saved for a study that was deleted while it ran" {

@@ -41,9 +41,9 @@ fn download_receivers(
     (viewer.plan(state, id), chosen.candidate else entries[0].name)
   })
 
-  candidate = plan.find(wanted.candidates, name)
-    else fail error.not_found("the study has no candidate with that name")
-  request.compute(
-    () => sheets.download("receivers.csv", reports.receivers_sheet(wanted, candidate))
-  )
+  request.compute(() => {
+    candidate = plan.find(wanted.candidates, name)
+      else fail error.not_found("the study has no candidate with that name")
+    sheets.download("receivers.csv", reports.receivers_sheet(wanted, candidate))
+  })
 }

@@ -21,6 +21,7 @@ pub fn rank(wanted: Plan) -> List<Entry> {
     if result[i].score is :reachable(_, _) { result[i - 1].score is :reachable(_, _) }
   }
 
+  proof plan.every_plan_is_consistent(wanted)
   network = Network(wanted.topology)
   pairs = routing.pairs_of(network, wanted)
   best_first(wanted.candidates.map(candidate => Entry {

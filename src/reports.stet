@@ -24,6 +24,9 @@ fn score_cells(score: ranking.Score) -> List<Text> {
 
 // Has a row for each source and receiver pair.
 pub fn receivers_sheet(wanted: Plan, candidate: Group) -> csv.Writer {
+  proved require wanted.candidates.has(candidate)
+
+  proof plan.every_plan_is_consistent(wanted)
   network = Network(wanted.topology)
   pairs = routing.pairs_of(network, wanted)
   var sheet = csv.Writer.for_people(',', [:words, :words])

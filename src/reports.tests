@@ -8,8 +8,8 @@ test "a candidate's name can't run as a formula, or spill into another cell" {
 }
 
 test "each kind of route has its own row, with only the numbers that exist" {
-  wanted = plan_of([(1, 2, 3), (1, 3, 1), (4, 5, 1)], sources: [1], receivers: [1, 2, 4, 9])
-  var sheet = receivers_sheet(wanted, group("rp", [3, 5]))
+  wanted = plan_of([(1, 2, 3), (1, 3, 1), (4, 5, 1)], [1], [1, 2, 4, 9], [group("rp", [3, 5])])
+  var sheet = receivers_sheet(wanted, wanted.candidates[0])
   expect sheet.take_text().lines()[1..] == [
     "rp,tv,1,1,local,3,0,0,1.0000",
     "rp,tv,1,2,routed,3,5,3,1.6667",

@@ -1,6 +1,7 @@
 // How each receiver's traffic reaches it through one candidate, and how long a detour that is.
-import ./network { Cost, Network, Tree }
-import ./plan { Group, Name, Plan, Router }
+import ./network { Cost, Network, Tree, max_distance }
+import ./paths { distance }
+import ./plan { Group, Link, Name, Plan, Router, Topology }
 
 // A path's cost through the rendezvous point over its shortest cost. It's kept as a fraction, so
 // that no rounding can change a ranking, and it's never below one.
@@ -28,8 +29,19 @@ pub fn Stretch.rounded(self) -> ShownStretch {
 // A source and one of its receivers. `shortest_cost` is none if there's no path between them.
 pub data Pair { set: Name, source: Router, receiver: Router, shortest_cost: Cost? }
 
+pub spec fn is_measured(pair: Pair, topology: Topology) -> Bool {
+  topology.routers.has(pair.source)
+    and topology.routers.has(pair.receiver)
+    and pair.shortest_cost == distance(topology.links, pair.source, pair.receiver)
+}
+
 // Returns the pairs in order of set, source and receiver.
 pub fn pairs_of(network: Network, wanted: Plan) -> List<Pair> {
+  proved require network.topology == wanted.topology
+  claim never panics
+  claim every pair in result { is_measured(pair, wanted.topology) }
+
+  proof plan.every_plan_is_consistent(wanted)
   var pairs = List<Pair>()
   for set in wanted.sources {
     receivers = wanted.receivers_of(set)
@@ -51,49 +63,65 @@ pub type Route =
   | source_cut_off(member: Router)
   | receiver_cut_off
 
+// The receiver reaches `member`, and no other is closer, or as close with a lower number.
+pub spec fn is_nearest(links: [Link], member: Router, members: [Router], receiver: Router) -> Bool {
+  members.has(member)
+    and distance(links, member, receiver) is some(cost)
+    and every other in members {
+      if distance(links, other, receiver) is some(other_cost) {
+        cost < other_cost or (cost == other_cost and member <= other)
+      }
+    }
+}
+
+// The spec's rule for one pair. Only one route fits it.
+pub spec fn is_route(route: Route, links: [Link], members: [Router], pair: Pair) -> Bool {
+  match route {
+    :routed(used, stretch) => pair.source != pair.receiver
+      and is_nearest(links, used, members, pair.receiver)
+      and distance(links, pair.source, used) is some(first_leg)
+      and distance(links, used, pair.receiver) is some(last_leg)
+      and stretch.path_cost == first_leg + last_leg
+      and distance(links, pair.source, pair.receiver) == stretch.shortest_cost
+    :local(used) => pair.source == pair.receiver and is_nearest(links, used, members, pair.receiver)
+    :source_cut_off(used) =>
+      is_nearest(links, used, members, pair.receiver) and distance(links, pair.source, used) is none
+    :receiver_cut_off => every member in members { distance(links, member, pair.receiver) is none }
+  }
+}
+
+pub spec fn are_routes(routes: [Route], links: [Link], members: [Router], pairs: [Pair]) -> Bool {
+  routes.size == pairs.size and every i, pair in pairs { is_route(routes[i], links, members, pair) }
+}
+
 // Returns one route for each pair, in the same order.
 pub fn routes_through(network: Network, candidate: Group, pairs: [Pair]) -> List<Route> {
-  claim result.size == pairs.size
+  proved require every member in candidate.routers { network.topology.routers.has(member) }
+  proved require every pair in pairs { is_measured(pair, network.topology) }
+  claim never panics
+  claim are_routes(result, network.topology.links, candidate.routers, pairs)
 
   members = candidate.routers.map(member => network.tree_from(member))
-  pairs.map(pair => route(members, pair))
+  prove roots(members) == candidate.routers
+  pairs.map(pair => route(network.topology, members, pair))
 }
 
-// The receiver reaches `member`, and no other is closer, or as close with a lower number.
-spec fn is_nearest(member: Tree, members: [Tree], receiver: Router) -> Bool {
-  member.cost(receiver) is some(cost) and every other in members {
-    if other.cost(receiver) is some(other_cost) {
-      cost < other_cost or (cost == other_cost and member.root <= other.root)
-    }
-  }
-}
+spec fn roots(trees: [Tree]) -> [Router] { trees.map(tree => tree.root) }
 
-fn route(members: [Tree], pair: Pair) -> Route {
-  claim (result is :receiver_cut_off) == members.all(member => member.cost(pair.receiver) is none)
-  claim match result {
-    :routed(used, stretch) => any member in members {
-      member.root == used
-        and is_nearest(member, members, pair.receiver)
-        and member.cost(pair.source) is some(first_leg)
-        and member.cost(pair.receiver) is some(last_leg)
-        and stretch.path_cost == first_leg + last_leg
-        and pair.shortest_cost == stretch.shortest_cost
-    }
-    :local(used) => pair.source == pair.receiver and any member in members {
-      member.root == used and is_nearest(member, members, pair.receiver)
-    }
-    :source_cut_off(used) => any member in members {
-      member.root == used
-        and is_nearest(member, members, pair.receiver)
-        and member.cost(pair.source) is none
-    }
-    :receiver_cut_off => true
-  }
+fn route(topology: ProofOnly<Topology>, members: [Tree], pair: Pair) -> Route {
+  proved require every member in members { member.network.topology == topology }
+  proved require is_measured(pair, topology)
+  claim is_route(result, topology.links, roots(members), pair)
 
-  (index, to_receiver) = nearest(members, pair.receiver) else return :receiver_cut_off
+  // So the test that a Stretch is never below one always passes.
+  claim never panics
+
+  (index, to_receiver) = nearest(topology, members, pair.receiver) else return :receiver_cut_off
   member = members[index]
   if pair.source == pair.receiver { return :local(member.root) }
 
+  proof paths.distance_is_symmetric(topology.links, pair.source, member.root)
+  proof paths.detour_is_no_shorter(topology.links, pair.source, member.root, pair.receiver)
   from_source = member.cost(pair.source) else return :source_cut_off(member.root)
   shortest_cost = pair.shortest_cost else panic("there's a path through the member")
   :routed(member.root, Stretch { path_cost: from_source + to_receiver, shortest_cost })
@@ -101,21 +129,28 @@ fn route(members: [Tree], pair: Pair) -> Route {
 
 // Returns the position of the receiver's nearest member, and the cost to it. Equal costs go to the
 // lower router number.
-fn nearest(members: [Tree], receiver: Router) -> (Size, Cost)? {
-  claim (result is none) == members.all(member => member.cost(receiver) is none)
+fn nearest(topology: ProofOnly<Topology>, members: [Tree], receiver: Router) -> (Size, Cost)? {
+  proved require every member in members { member.network.topology == topology }
+  proved require topology.routers.has(receiver)
+  claim never panics
   claim if result is some((at, cost)) {
     at < members.size
-      and members[at].cost(receiver) == cost
-      and is_nearest(members[at], members, receiver)
+      and distance(topology.links, members[at].root, receiver) == cost
+      and cost <= max_distance
+      and is_nearest(topology.links, members[at].root, roots(members), receiver)
+  } else {
+    every member in members { distance(topology.links, member.root, receiver) is none }
   }
 
   var best: (Size, Cost)? = none
   for index, member in members {
-    invariant (best is none) == members[..index].all(seen => seen.cost(receiver) is none)
     invariant if best is some((at, least)) {
       at < index
-        and members[at].cost(receiver) == least
-        and is_nearest(members[at], members[..index], receiver)
+        and distance(topology.links, members[at].root, receiver) == least
+        and least <= max_distance
+        and is_nearest(topology.links, members[at].root, roots(members[..index]), receiver)
+    } else {
+      every seen in members[..index] { distance(topology.links, seen.root, receiver) is none }
     }
 
     cost = member.cost(receiver) else continue

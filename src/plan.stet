@@ -30,6 +30,14 @@ pub type Name = Text where 1 <= it.size <= 100, "must be 1 to 100 bytes"
 pub data Group { name: Name, routers: List<Router> }
   where routers.size >= 1 and every i in 1..routers.size { routers[i - 1] < routers[i] }
 
+pub proof fn no_router_is_repeated(group: Group) {
+  claim every j in 0..group.routers.size {
+    every i in 0..j { group.routers[i] < group.routers[j] }
+  }
+
+  claim every router: Router { group.routers.count_of(router) <= 1 }
+}
+
 // Each of the sources sends to every one of the receivers that have the same name.
 pub type Plan {
   pub readonly topology: Topology,
@@ -78,17 +86,19 @@ pub spec fn has_link_ends(topology: Topology) -> Bool {
   }
 }
 
-pub spec fn are_inside(groups: [Group], topology: Topology) -> Bool {
-  every group in groups {
-    every router in group.routers { topology.routers.has(router) }
-  }
+pub spec fn is_inside(group: Group, topology: Topology) -> Bool {
+  every router in group.routers { topology.routers.has(router) }
 }
 
-pub spec fn are_matched(sets: [Group], others: [Group]) -> Bool {
+spec fn are_inside(groups: [Group], topology: Topology) -> Bool {
+  every group in groups { is_inside(group, topology) }
+}
+
+spec fn are_matched(sets: [Group], others: [Group]) -> Bool {
   every set in sets { others.any(other => other.name == set.name) }
 }
 
-pub spec fn have_distinct_names(groups: [Group]) -> Bool {
+spec fn have_distinct_names(groups: [Group]) -> Bool {
   every j in 0..groups.size {
     every i in 0..j { groups[i].name != groups[j].name }
   }
@@ -202,13 +212,11 @@ pub fn find(groups: [Group], name: Str) -> read Group? {
 }
 
 // Returns the receivers that a set of sources sends to.
-pub fn Plan.receivers_of(self, set: Group) -> [Router] {
+pub fn Plan.receivers_of(self, set: Group) -> read Group {
   proved require @sources.has(set)
   claim never panics
-  claim every group in @receivers {
-    if group.name == set.name { result == group.routers }
-  }
+  claim @receivers.has(result) and result.name == set.name
 
   proof every_plan_is_consistent(self)
-  (find(@receivers, set.name) else panic("each set has receivers")).routers
+  find(@receivers, set.name) else panic("each set has receivers")
 }

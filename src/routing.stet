@@ -29,31 +29,104 @@ pub fn Stretch.rounded(self) -> ShownStretch {
 // A source and one of its receivers. `shortest_cost` is none if there's no path between them.
 pub data Pair { set: Name, source: Router, receiver: Router, shortest_cost: Cost? }
 
-pub spec fn is_measured(pair: Pair, topology: Topology) -> Bool {
+spec fn is_measured(pair: Pair, topology: Topology) -> Bool {
   topology.routers.has(pair.source)
     and topology.routers.has(pair.receiver)
     and pair.shortest_cost == distance(topology.links, pair.source, pair.receiver)
+}
+
+pub spec fn are_measured(pairs: [Pair], topology: Topology) -> Bool {
+  every pair in pairs { is_measured(pair, topology) }
+}
+
+spec fn is_listed(groups: [Group], set: Name, router: Router) -> Bool {
+  any group in groups { group.name == set and group.routers.has(router) }
+}
+
+// Each set, source and receiver that's wanted has exactly one pair, and no other has any.
+spec fn has_each_once(pairs: [Pair], is_wanted: fn(Name, Router, Router) -> Bool) -> Bool {
+  every set: Name {
+    every source: Router {
+      every receiver: Router {
+        pairs.count(pair => pair.set == set and pair.source == source and pair.receiver == receiver)
+          == if is_wanted(set, source, receiver) { 1 } else { 0 }
+      }
+    }
+  }
+}
+
+// Each source of a set is paired once with each receiver of that set, and with no other.
+pub spec fn are_pairs_of(pairs: [Pair], wanted: Plan) -> Bool {
+  are_measured(pairs, wanted.topology) and has_each_once(pairs, (set, source, receiver) => {
+    is_listed(wanted.sources, set, source) and is_listed(wanted.receivers, set, receiver)
+  })
 }
 
 // Returns the pairs in order of set, source and receiver.
 pub fn pairs_of(network: Network, wanted: Plan) -> List<Pair> {
   proved require network.topology == wanted.topology
   claim never panics
-  claim every pair in result { is_measured(pair, wanted.topology) }
+  claim are_pairs_of(result, wanted)
 
   proof plan.every_plan_is_consistent(wanted)
   var pairs = List<Pair>()
-  for set in wanted.sources {
-    receivers = wanted.receivers_of(set)
-    for source in set.routers {
-      tree = network.tree_from(source)
-      for receiver in receivers {
-        pairs.push(Pair { set: set.name, source, receiver, shortest_cost: tree.cost(receiver) })
-      }
+  for index, sources in wanted.sources {
+    invariant are_measured(pairs, wanted.topology)
+    invariant has_each_once(pairs, (set, source, receiver) => {
+      is_listed(wanted.sources[..index], set, source) and is_listed(wanted.receivers, set, receiver)
+    })
+
+    receivers = wanted.receivers_of(sources)
+    prove every router: Router {
+      receivers.routers.has(router) == is_listed(wanted.receivers, sources.name, router)
     }
+
+    prove every router: Router { not is_listed(wanted.sources[..index], sources.name, router) }
+    pairs.append(pairs_between(network, sources, receivers))
   }
 
   pairs
+}
+
+fn pairs_between(network: Network, sources: Group, receivers: Group) -> List<Pair> {
+  proved require plan.is_inside(sources, network.topology)
+  proved require plan.is_inside(receivers, network.topology)
+  claim are_measured(result, network.topology)
+  claim has_each_once(result, (set, source, receiver) => {
+    set == sources.name and sources.routers.has(source) and receivers.routers.has(receiver)
+  })
+
+  proof plan.no_router_is_repeated(sources)
+  var pairs = List<Pair>()
+  for index, root in sources.routers {
+    invariant are_measured(pairs, network.topology)
+    invariant has_each_once(pairs, (set, source, receiver) => {
+      set == sources.name
+        and sources.routers[..index].has(source)
+        and receivers.routers.has(receiver)
+    })
+
+    prove not sources.routers[..index].has(root)
+    pairs.append(pairs_from(network.tree_from(root), sources.name, receivers))
+  }
+
+  pairs
+}
+
+fn pairs_from(tree: Tree, name: Name, receivers: Group) -> List<Pair> {
+  proved require plan.is_inside(receivers, tree.network.topology)
+  claim are_measured(result, tree.network.topology)
+  claim has_each_once(result, (set, source, receiver) => {
+    set == name and source == tree.root and receivers.routers.has(receiver)
+  })
+
+  proof plan.no_router_is_repeated(receivers)
+  receivers.routers.map(receiver => Pair {
+    set: name,
+    source: tree.root,
+    receiver,
+    shortest_cost: tree.cost(receiver),
+  })
 }
 
 // What a candidate does for one pair. `member` is the one that the receiver uses.
@@ -96,8 +169,8 @@ pub spec fn are_routes(routes: [Route], links: [Link], members: [Router], pairs:
 
 // Returns one route for each pair, in the same order.
 pub fn routes_through(network: Network, candidate: Group, pairs: [Pair]) -> List<Route> {
-  proved require every member in candidate.routers { network.topology.routers.has(member) }
-  proved require every pair in pairs { is_measured(pair, network.topology) }
+  proved require plan.is_inside(candidate, network.topology)
+  proved require are_measured(pairs, network.topology)
   claim never panics
   claim are_routes(result, network.topology.links, candidate.routers, pairs)
 

@@ -80,7 +80,9 @@ fn refusal_for(problem: plan.Problem) -> error.Error {
 
 fn check_pairs(wanted: Plan) {
   var pairs = 0
-  for set in wanted.sources { pairs += set.routers.size * wanted.receivers_of(set).size }
+  for set in wanted.sources {
+    pairs += set.routers.size * wanted.receivers_of(set).routers.size
+  }
 
   if pairs > max_pairs {
     fail refusal("receivers", "make {pairs} pairs with their sources, and the most is {max_pairs}")

@@ -1,7 +1,8 @@
 // Scores each candidate, and puts them in order.
 import ./network { Network }
-import ./plan { Name, Plan }
-import ./routing { Route, Stretch, is_less }
+import ./paths
+import ./plan { Group, Name, Plan, Router }
+import ./routing { Pair, Route, Stretch, is_less }
 
 // A candidate that leaves any pair without a path has no stretch or cost, only a count of those.
 pub type Score = reachable(worst: Stretch, total_cost: Int) | unreachable(cut_off_pairs: Int)
@@ -11,6 +12,13 @@ pub data Entry { name: Name, score: Score }
 // Returns an entry for each candidate, best first.
 pub fn rank(wanted: Plan) -> List<Entry> {
   claim result.size == wanted.candidates.size
+  claim is_permutation(result.map(entry => entry.name), wanted.candidates.map(group => group.name))
+  claim every entry in result {
+    every candidate in wanted.candidates {
+      if candidate.name == entry.name { is_score_for(entry.score, wanted, candidate) }
+    }
+  }
+
   claim every candidate in wanted.candidates { result.any(entry => entry.name == candidate.name) }
   claim every i in 0..result.size {
     every j in i + 1..result.size { may_precede(result[i], result[j]) }
@@ -21,13 +29,76 @@ pub fn rank(wanted: Plan) -> List<Entry> {
     if result[i].score is :reachable(_, _) { result[i - 1].score is :reachable(_, _) }
   }
 
+  // No number is made up for a candidate that some receiver can't reach.
+  claim every entry in result {
+    every candidate in wanted.candidates {
+      if candidate.name == entry.name and entry.score is :reachable(_, _) {
+        is_reached_by_all(candidate, wanted)
+      }
+    }
+  }
+
+  // Only a total cost could overflow, and that would take 90 times as many pairs as an upload may.
+  claim never panics except [score_of]
+
   proof plan.every_plan_is_consistent(wanted)
   network = Network(wanted.topology)
   pairs = routing.pairs_of(network, wanted)
-  best_first(wanted.candidates.map(candidate => Entry {
-    name: candidate.name,
-    score: score_of(routing.routes_through(network, candidate, pairs)),
-  }))
+  best_first(wanted.candidates.map(candidate => entry_for(wanted, network, pairs, candidate)))
+}
+
+fn entry_for(wanted: Plan, network: Network, pairs: [Pair], candidate: Group) -> Entry {
+  proved require network.topology == wanted.topology and routing.are_pairs_of(pairs, wanted)
+  proved require plan.is_inside(candidate, wanted.topology)
+  claim result.name == candidate.name and is_score_for(result.score, wanted, candidate)
+  claim if result.score is :reachable(_, _) { is_reached_by_all(candidate, wanted) }
+
+  routes = routing.routes_through(network, candidate, pairs)
+  score = score_of(routes)
+  proof if score is :reachable(_, _) {
+    no_cut_off_means_all_reach(wanted, candidate, pairs, routes)
+  }
+
+  Entry { name: candidate.name, score }
+}
+
+// The score comes from this candidate's own routes, for all of the plan's pairs.
+spec fn is_score_for(score: Score, wanted: Plan, candidate: Group) -> Bool {
+  any pairs: List<Pair> {
+    routing.are_pairs_of(pairs, wanted) and any routes: List<Route> {
+      routing.are_routes(routes, wanted.topology.links, candidate.routers, pairs)
+        and is_score_of(score, routes)
+    }
+  }
+}
+
+spec fn reaches(receiver: Router, candidate: Group, wanted: Plan) -> Bool {
+  any member in candidate.routers {
+    paths.distance(wanted.topology.links, member, receiver) is not none
+  }
+}
+
+spec fn is_reached_by_all(candidate: Group, wanted: Plan) -> Bool {
+  every set in wanted.receivers {
+    every receiver in set.routers { reaches(receiver, candidate, wanted) }
+  }
+}
+
+proof fn no_cut_off_means_all_reach(
+  wanted: Plan,
+  candidate: Group,
+  pairs: [Pair],
+  routes: [Route],
+) {
+  require routing.are_pairs_of(pairs, wanted)
+  require routing.are_routes(routes, wanted.topology.links, candidate.routers, pairs)
+  require not routes.any(is_cut_off)
+  claim is_reached_by_all(candidate, wanted)
+
+  routing.no_receiver_is_left_out(pairs, wanted)
+  prove every i, pair in pairs {
+    not is_cut_off(routes[i]) and reaches(pair.receiver, candidate, wanted)
+  }
 }
 
 spec fn is_cut_off(route: Route) -> Bool { route is :source_cut_off(_) | :receiver_cut_off }
@@ -43,12 +114,16 @@ spec fn is_worst(worst: Stretch, routes: [Route]) -> Bool {
       or routes.any(route => route is :routed(_, stretch) and stretch == worst))
 }
 
-fn score_of(routes: [Route]) -> Score {
-  claim match result {
+spec fn is_score_of(score: Score, routes: [Route]) -> Bool {
+  match score {
     :reachable(worst, total_cost) =>
       not routes.any(is_cut_off) and is_worst(worst, routes) and total_cost == routes.sum(cost_of)
     :unreachable(cut_off_pairs) => cut_off_pairs > 0 and cut_off_pairs == routes.count(is_cut_off)
   }
+}
+
+fn score_of(routes: [Route]) -> Score {
+  claim is_score_of(result, routes)
 
   var worst = routing.no_detour, total_cost = 0, cut_off_pairs = 0
   for route in routes {

@@ -1,6 +1,5 @@
 import ./examples { group, plan_of, topology_of }
 import ./model { Standing }
-import ./plan { Router }
 
 fn summary(wanted: Plan) -> List<Text> {
   rank(wanted).map(entry => match entry.score {

@@ -62,6 +62,24 @@ pub spec fn are_pairs_of(pairs: [Pair], wanted: Plan) -> Bool {
   })
 }
 
+pub proof fn no_receiver_is_left_out(pairs: [Pair], wanted: Plan) {
+  require are_pairs_of(pairs, wanted)
+  claim every set in wanted.receivers {
+    every receiver in set.routers { pairs.any(pair => pair.receiver == receiver) }
+  } by {
+    plan.every_plan_is_consistent(wanted)
+    if wanted.sources.first_where(group => group.name == set.name) is some(sources) {
+      prove is_listed(wanted.sources, set.name, sources.routers[0])
+      prove is_listed(wanted.receivers, set.name, receiver)
+      prove pairs.count(
+        pair => pair.set == set.name
+          and pair.source == sources.routers[0]
+          and pair.receiver == receiver
+      ) == 1
+    }
+  }
+}
+
 // Returns the pairs in order of set, source and receiver.
 pub fn pairs_of(network: Network, wanted: Plan) -> List<Pair> {
   proved require network.topology == wanted.topology

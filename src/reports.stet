@@ -1,6 +1,5 @@
 // Lays out a study's results as sheets. A number that doesn't exist is an empty cell.
 import csv
-import ./network { Network }
 import ./plan { Group, Plan }
 import ./ranking { Entry }
 import ./routing { Pair, Route }
@@ -26,16 +25,14 @@ fn score_cells(score: ranking.Score) -> List<Text> {
 pub fn receivers_sheet(wanted: Plan, candidate: Group) -> csv.Writer {
   proved require wanted.candidates.has(candidate)
 
-  proof plan.every_plan_is_consistent(wanted)
-  network = Network(wanted.topology)
-  pairs = routing.pairs_of(network, wanted)
+  (pairs, routes) = routing.pairs_and_routes(wanted, candidate)
   var sheet = csv.Writer.for_people(',', [:words, :words])
   sheet.write_row([
     "candidate", "set", "source", "receiver", "status", "rp", "path_cost", "shortest_cost",
     "stretch",
   ])
 
-  for index, route in routing.routes_through(network, candidate, pairs) {
+  for index, route in routes {
     pair = pairs[index]
     labels: List<Text> = [candidate.name, pair.set, "{pair.source}", "{pair.receiver}"]
     sheet.write_row(labels + route_cells(route, pair))

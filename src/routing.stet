@@ -22,7 +22,14 @@ pub fn Stretch.is_below(self, other: Stretch) -> Bool {
 
 pub type ShownStretch = Decimal(4)
 
+// Rounds to the nearest, with a half going up.
 pub fn Stretch.rounded(self) -> ShownStretch {
+  claim never panics
+  claim result.units >= 10_000
+  claim -@shortest_cost
+    < 2 * (result.units * @shortest_cost - 10_000 * @path_cost)
+    <= @shortest_cost
+
   ShownStretch.from_ratio(@path_cost, @shortest_cost, :half_up) else panic("a stretch fits")
 }
 
@@ -195,6 +202,20 @@ pub fn routes_through(network: Network, candidate: Group, pairs: [Pair]) -> List
   members = candidate.routers.map(member => network.tree_from(member))
   prove roots(members) == candidate.routers
   pairs.map(pair => route(network.topology, members, pair))
+}
+
+// Returns all of a plan's pairs, and the route that one of its candidates gives each.
+pub fn pairs_and_routes(wanted: Plan, candidate: Group) -> (List<Pair>, List<Route>) {
+  proved require wanted.candidates.has(candidate)
+  claim never panics
+  claim are_pairs_of(result.0, wanted)
+  claim are_routes(result.1, wanted.topology.links, candidate.routers, result.0)
+
+  proof plan.every_plan_is_consistent(wanted)
+  network = Network(wanted.topology)
+  pairs = pairs_of(network, wanted)
+  routes = routes_through(network, candidate, pairs)
+  (pairs, routes)
 }
 
 spec fn roots(trees: [Tree]) -> [Router] { trees.map(tree => tree.root) }

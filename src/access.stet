@@ -48,10 +48,18 @@ pub fn Viewer.ranking(self, state: State, id: Str) -> List<Entry> {
   }
 }
 
+// Looks inside a row without copying it. Returns none if it's another campus's.
+pub fn Viewer.peek<T>(self, stored: Private<T>) -> read T? {
+  from stored
+  claim (result is not none) == (stored.owner == @reader.owner)
+
+  stored.read(@reader)
+}
+
 fn Viewer.open<T: Copy + Owned>(self, stored: Private<T>) -> T {
   claim succeeds == (stored.owner == @reader.owner)
 
-  error.found(stored.read(@reader))
+  error.found(@peek(stored))
 }
 
 // A job reads only the plan that it was queued for. Returns none if the study has been deleted.

@@ -3,6 +3,7 @@
 import server/private_rows { Private }
 import server/saved_state { Tx }
 import server/store
+import ./access { Viewer }
 import ./plan { Plan }
 import ./ranking { Entry }
 
@@ -58,6 +59,24 @@ fn State.is_whole(self, key: (Text, Text)) -> Bool {
   if @studies.has(key) { @plans.has(key) } else { not @plans.has(key) and not @rankings.has(key) }
 }
 
+// A study begins as queued, and once it's done or has failed, it stays that way.
+fn may_follow(was: Private<Study>?, now: Private<Study>?, viewer: Viewer) -> Bool {
+  after = viewer.peek(now else return true) else return false
+  before = viewer.peek(was else return after.status is :queued) else return false
+  before.status is :queued or after.status == before.status
+}
+
+fn State.is_ranked_if_done(self, key: (Text, Text), viewer: Viewer) -> Bool {
+  study = viewer.peek(@studies.get(key) else return true) else return false
+  (study.status is :done) == @rankings.has(key)
+}
+
+fn State.ranks_own_candidates(self, key: (Text, Text), viewer: Viewer) -> Bool {
+  entries = viewer.peek(@rankings.get(key) else return true) else return false
+  wanted = viewer.peek(@plans.get(key) else return false) else return false
+  entries.map(entry => entry.name).sorted() == wanted.candidates.map(group => group.name).sorted()
+}
+
 pub State is saved_state.Stored {
   keeps_members = true
   keeps_jobs = true
@@ -79,6 +98,20 @@ pub State is saved_state.Stored {
 
     fixed = is_never_edited(plans, before.plans) and is_never_edited(rankings, before.rankings)
     tx.guard_rule("a study's plan and ranking are never edited", fixed)
+
+    viewer = access.writer_for(tx)
+    forward = studies.all_changes(before.studies, (_, was, now) => may_follow(was, now, viewer))
+    tx.guard_rule("a study begins as queued, and finishes once", forward)
+
+    ranked = studies.all_changes(
+      before.studies,
+      (key, _, _) => after.is_ranked_if_done(key, viewer),
+    ) and rankings.all_changes(before.rankings, (key, _, _) => after.is_ranked_if_done(key, viewer))
+    tx.guard_rule("a study has a ranking exactly when it's done", ranked)
+
+    matching =
+      rankings.all_changes(before.rankings, (key, _, _) => after.ranks_own_candidates(key, viewer))
+    tx.guard_rule("a ranking has each of its plan's candidates once, and no others", matching)
 
     count = studies.count_under(tx.user_id)
     tx.guard_rule(

@@ -1,78 +1,151 @@
 // These tests break each rule in `State.rules` on purpose. The routes never do, so nothing else
 // would notice if a rule were weakened or removed.
-import ./examples { plan_of }
+import ./examples { group, plan_of }
 
-// Returns whether the rules let `campus` make this edit, starting from a State in which North has
-// one study.
-fn is_allowed(campus: Str, make_edit: fn(edit State)) -> Bool {
+// Returns the name or message of the first rule that `campus` would break by this edit, starting
+// from a State in which North has three studies, whose ids are their statuses.
+fn broken_rule(campus: Str, make_edit: fn(edit State)) -> Text? {
   var before = State {}
-  add_study(edit before, "north", 0)
+  for status in Status.all {
+    add_study(edit before, "north", status.name)
+    set_status(edit before, status.name, status)
+  }
+
+  set_ranking(edit before, "done", ["a", "b"])
   var after = copy before, tx = saved_state.fake_tx(campus, Moment.epoch())
   make_edit(edit after)
   saved_state.run_rules(before, after, edit tx)
-  tx.broken_rule is none
+  tx.broken_rule.map(rule => "{rule.text()}")
 }
 
 fn new_study() -> Study { Study { title: "Core", created_at: Moment.epoch() } }
 
-fn add_study(edit state: State, campus: Str, number: Int) {
-  state.studies.put((campus, "{number}"), Private(campus, new_study()))
-  state.plans.put((campus, "{number}"), Private(campus, plan_of([], [1], [2])))
-  state.rankings.put((campus, "{number}"), Private(campus, []))
+fn new_plan(receiver: plan.Router = 2) -> Plan {
+  plan_of([], [1], [receiver], [group("a", [3]), group("b", [4])])
 }
 
-fn remove_study(edit state: State, campus: Str) {
-  state.studies.remove((campus, "0"))
-  state.plans.remove((campus, "0"))
-  state.rankings.remove((campus, "0"))
+fn ranking_of(names: [Str]) -> List<Entry> {
+  names.map(name => Entry { name, score: :unreachable(1) })
 }
+
+fn add_study(edit state: State, campus: Str, id: Str) {
+  state.studies.put((campus, id), Private(campus, new_study()))
+  state.plans.put((campus, id), Private(campus, new_plan()))
+}
+
+fn set_status(edit state: State, id: Str, status: Status) {
+  state.studies.put(("north", id), Private("north", Study { ..new_study(), status }))
+}
+
+fn set_ranking(edit state: State, id: Str, names: [Str]) {
+  state.rankings.put(("north", id), Private("north", ranking_of(names)))
+}
+
+// Gives one of North's studies this status, and a ranking only if that's `done`.
+fn move_to(edit state: State, id: Str, status: Status) {
+  set_status(edit state, id, status)
+  if status is :done {
+    set_ranking(edit state, id, ["a", "b"])
+  } else {
+    state.rankings.remove(("north", id))
+  }
+}
+
+fn remove_study(edit state: State, id: Str) {
+  state.studies.remove(("north", id))
+  state.plans.remove(("north", id))
+  state.rankings.remove(("north", id))
+}
+
+const only_own = "a campus can change only its own studies"
 
 test "a campus can change only its own studies" {
-  expect is_allowed("north", state => remove_study(edit state, "north"))
-  expect not is_allowed("south", state => remove_study(edit state, "north"))
-  expect not is_allowed("south", state => add_study(edit state, "north", 1))
+  id = each("queued", "done", "failed")
+  expect broken_rule("north", state => remove_study(edit state, id)) is none
+  expect broken_rule("south", state => remove_study(edit state, id)) == only_own
+  expect broken_rule("south", state => add_study(edit state, "north", "new")) == only_own
 }
 
 test "a study belongs to the campus that made it" {
-  expect not is_allowed("south", state => {
-    add_study(edit state, "south", 1)
-    state.studies.put(("south", "1"), Private("north", new_study()))
-  })
+  expect broken_rule("south", state => {
+    add_study(edit state, "south", "new")
+    state.studies.put(("south", "new"), Private("north", new_study()))
+  }) == only_own
 
-  expect not is_allowed("south", state => {
-    add_study(edit state, "south", 1)
-    state.plans.put(("south", "1"), Private("north", plan_of([], [1], [2])))
-  })
+  expect broken_rule("south", state => {
+    add_study(edit state, "south", "new")
+    state.plans.put(("south", "new"), Private("north", new_plan()))
+  }) == only_own
 
-  expect not is_allowed("south", state => {
-    add_study(edit state, "south", 1)
-    state.rankings.put(("south", "1"), Private("north", []))
-  })
+  expect broken_rule("north", state => {
+    set_status(edit state, "queued", :done)
+    state.rankings.put(("north", "queued"), Private("south", ranking_of(["a", "b"])))
+  }) == only_own
 }
 
 test "a study has a plan, and nothing of it is left when it goes" {
-  expect not is_allowed("north", state => state.rankings.put(("north", "1"), Private("north", [])))
-  expect not is_allowed("north", state => state.studies.remove(("north", "0")))
-  expect not is_allowed("north", state => state.plans.remove(("north", "0")))
+  rule = "a study has a plan, and nothing of it is left when it goes"
+  expect broken_rule("north", state => set_ranking(edit state, "new", ["a", "b"])) == rule
+  expect broken_rule("north", state => state.studies.remove(("north", "done"))) == rule
+  expect broken_rule("north", state => state.plans.remove(("north", "done"))) == rule
 }
 
 test "a study's plan and ranking are never edited" {
-  other = Private("north", plan_of([], [1], [3]))
-  expect not is_allowed("north", state => state.plans.put(("north", "0"), other))
+  rule = "a study's plan and ranking are never edited"
+  other = Private("north", new_plan(receiver: 3))
+  expect broken_rule("north", state => state.plans.put(("north", "done"), other)) == rule
+  expect broken_rule("north", state => set_ranking(edit state, "done", ["b", "a"])) == rule
+}
 
-  entries: List<Entry> = [Entry { name: "rp", score: :unreachable(1) }]
-  reranked = Private("north", entries)
-  expect not is_allowed("north", state => state.rankings.put(("north", "0"), reranked))
+test "a study begins as queued, and finishes once" {
+  rule = "a study begins as queued, and finishes once"
+  (was, now) = (each(Status.all), each(Status.all))
+  expect broken_rule("north", state => move_to(edit state, was.name, now))
+    == if was is :queued or was == now { none } else { some("{rule}") }
+
+  expect broken_rule("north", state => {
+    add_study(edit state, "north", "new")
+    move_to(edit state, "new", now)
+  }) == if now is :queued { none } else { some("{rule}") }
+}
+
+test "a study has a ranking exactly when it's done" {
+  rule = "a study has a ranking exactly when it's done"
+  expect broken_rule("north", state => set_status(edit state, "queued", :done)) == rule
+  expect broken_rule("north", state => set_ranking(edit state, "queued", ["a", "b"])) == rule
+  expect broken_rule("north", state => set_ranking(edit state, "failed", ["a", "b"])) == rule
+  expect broken_rule("north", state => state.rankings.remove(("north", "done"))) == rule
+}
+
+fn broken_by_ranking(names: [Str]) -> Text? {
+  broken_rule("north", state => {
+    set_status(edit state, "queued", :done)
+    set_ranking(edit state, "queued", names)
+  })
+}
+
+test "a ranking has each of its plan's candidates once, and no others" {
+  rule = "a ranking has each of its plan's candidates once, and no others"
+  expect broken_by_ranking(["a", "b"]) is none and broken_by_ranking(["b", "a"]) is none
+  expect broken_by_ranking([]) == rule and broken_by_ranking(["a"]) == rule
+  expect broken_by_ranking(["a", "a"]) == rule and broken_by_ranking(["a", "b", "b"]) == rule
+  expect broken_by_ranking(["a", "c"]) == rule and broken_by_ranking(["a", "b", "c"]) == rule
 }
 
 test "a campus has at most 500 studies" {
-  expect is_allowed("north", state => for i in 1..500 { add_study(edit state, "north", i) })
-  expect not is_allowed("north", state => for i in 1..501 { add_study(edit state, "north", i) })
+  expect broken_rule("north", state => for i in 3..500 { add_study(edit state, "north", "{i}") })
+    is none
+  expect broken_rule("north", state => for i in 3..501 { add_study(edit state, "north", "{i}") })
+    == "You have too many studies. Delete some first."
 }
 
 test "a removed campus's studies are deleted, and nobody else's are" {
   var state = State {}, tx = saved_state.fake_tx("north", Moment.epoch())
-  for campus in ["north", "south"] { add_study(edit state, campus, 0) }
+  for campus in ["north", "south"] {
+    add_study(edit state, campus, "0")
+    state.rankings.put((campus, "0"), Private(campus, ranking_of(["a", "b"])))
+  }
+
   state.remove_member(edit tx, "north")
   expect state.studies.size() == 1 and state.studies.has(("south", "0"))
   expect state.plans.size() == 1 and state.plans.has(("south", "0"))

@@ -82,6 +82,8 @@ fn save(edit state: State, tx: Tx, id: Str, outcome: Outcome) {
   if not state.studies.has(viewer.key(id)) { return }  // It was deleted while it ran.
 
   var study = viewer.study(state, id)
+  if study.status is not :queued { return }  // The first result stands.
+
   match outcome {
     :ranked(entries) => {
       study.status = :done

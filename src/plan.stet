@@ -46,10 +46,10 @@ pub type Plan {
   pub readonly candidates: List<Group>,
 }
   // A stored plan is tested against this as it's loaded, and `consistent` would be too slow there.
-  claim is_consistent(@topology, @sources, @receivers, @candidates)
+  // As a `claim`, it would stop the proofs of the rules about stored plans.
+  where is_consistent(topology, sources, receivers, candidates)
 
 pub Plan is store.Row
-pub Plan is Equal
 
 pub type File = topology | sources | receivers | candidates
 
@@ -68,6 +68,7 @@ pub fn Plan.new(
   take receivers: List<Group>,
   take candidates: List<Group>,
 ) -> Plan {
+  claim never panics
   claim succeeds == old consistent(topology, sources, receivers, candidates)
   claim if succeeds {
     result.topology == old topology

@@ -41,17 +41,37 @@ pub fn rank(wanted: Plan) -> List<Entry> {
   // Only a total cost could overflow, and that would take 90 times as many pairs as an upload may.
   claim never panics except [score_of]
 
+  best_first(entries_for(wanted))
+}
+
+fn entries_for(wanted: Plan) -> List<Entry> {
+  claim result.map(entry => entry.name) == wanted.candidates.map(group => group.name)
+  claim every entry in result {
+    every candidate in wanted.candidates {
+      if candidate.name == entry.name { is_entry_for(entry, wanted, candidate) }
+    }
+  }
+
   proof plan.every_plan_is_consistent(wanted)
   network = Network(wanted.topology)
   pairs = routing.pairs_of(network, wanted)
-  best_first(wanted.candidates.map(candidate => entry_for(wanted, network, pairs, candidate)))
+  entries = wanted.candidates.map(candidate => entry_for(wanted, network, pairs, candidate))
+  prove every i, candidate in wanted.candidates {
+    entries[i].name == candidate.name and is_entry_for(entries[i], wanted, candidate)
+  }
+
+  entries
+}
+
+spec fn is_entry_for(entry: Entry, wanted: Plan, candidate: Group) -> Bool {
+  is_score_for(entry.score, wanted, candidate)
+    and (entry.score is :unreachable(_) or is_reached_by_all(candidate, wanted))
 }
 
 fn entry_for(wanted: Plan, network: Network, pairs: [Pair], candidate: Group) -> Entry {
   proved require network.topology == wanted.topology and routing.are_pairs_of(pairs, wanted)
   proved require plan.is_inside(candidate, wanted.topology)
-  claim result.name == candidate.name and is_score_for(result.score, wanted, candidate)
-  claim if result.score is :reachable(_, _) { is_reached_by_all(candidate, wanted) }
+  claim result.name == candidate.name and is_entry_for(result, wanted, candidate)
 
   routes = routing.routes_through(network, candidate, pairs)
   score = score_of(routes)
@@ -151,6 +171,7 @@ spec fn may_precede(a: Entry, b: Entry) -> Bool {
 
 fn best_first(take entries: List<Entry>) -> List<Entry> {
   claim is_permutation(result, old entries)
+  claim is_permutation(result.map(entry => entry.name), (old entries).map(entry => entry.name))
   claim every i in 0..result.size {
     every j in i + 1..result.size { may_precede(result[i], result[j]) }
   }

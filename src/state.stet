@@ -89,25 +89,30 @@ pub State is saved_state.Stored {
     only_own = are_changes_own(studies, before.studies, tx.user_id)
       and are_changes_own(plans, before.plans, tx.user_id)
       and are_changes_own(rankings, before.rankings, tx.user_id)
-    tx.guard_rule("a campus can change only its own studies", only_own)
+    kept_only_own = tx.keeps_rule("a campus can change only its own studies", only_own)
+    proved require kept_only_own
 
     whole = studies.all_changes(before.studies, (key, _, _) => after.is_whole(key))
       and plans.all_changes(before.plans, (key, _, _) => after.is_whole(key))
       and rankings.all_changes(before.rankings, (key, _, _) => after.is_whole(key))
-    tx.guard_rule("a study has a plan, and nothing of it is left when it goes", whole)
+    kept_whole = tx.keeps_rule("a study has a plan, and nothing of it is left when it goes", whole)
+    proved require kept_whole
 
     fixed = is_never_edited(plans, before.plans) and is_never_edited(rankings, before.rankings)
-    tx.guard_rule("a study's plan and ranking are never edited", fixed)
+    kept_fixed = tx.keeps_rule("a study's plan and ranking are never edited", fixed)
+    proved require kept_fixed
 
     viewer = access.writer_for(tx)
     forward = studies.all_changes(before.studies, (_, was, now) => may_follow(was, now, viewer))
-    tx.guard_rule("a study begins as queued, and finishes once", forward)
+    kept_forward = tx.keeps_rule("a study begins as queued, and finishes once", forward)
+    proved require kept_forward
 
     ranked = studies.all_changes(
       before.studies,
       (key, _, _) => after.is_ranked_if_done(key, viewer),
     ) and rankings.all_changes(before.rankings, (key, _, _) => after.is_ranked_if_done(key, viewer))
-    tx.guard_rule("a study has a ranking exactly when it's done", ranked)
+    kept_ranked = tx.keeps_rule("a study has a ranking exactly when it's done", ranked)
+    proved require kept_ranked
 
     matching =
       rankings.all_changes(before.rankings, (key, _, _) => after.ranks_own_candidates(key, viewer))

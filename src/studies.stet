@@ -75,11 +75,14 @@ fn rerun(caller: SignedIn<Text>, request: Request, id: Str, form: multipart.Form
   })
 }
 
-fn add(edit state: State, edit tx: Tx, study: Study, wanted: Plan) -> Response {
+inline fn add(edit state: State, edit tx: Tx, study: Study, wanted: Plan) -> Response {
   viewer = access.writer_for(tx)
   id = tx.new_id()
-  state.studies.insert(viewer.key(id), Private(tx.user_id, study))
-  state.plans.insert(viewer.key(id), Private(tx.user_id, wanted))
+  key = viewer.key(id)
+  if state.rankings.has(key) { panic("a new id has no ranking") }
+
+  state.studies.insert(key, Private(tx.user_id, study))
+  state.plans.insert(key, Private(tx.user_id, wanted))
   workers.queue(edit tx, id)
   Accepted(describe(id, study)).respond()
 }
@@ -89,9 +92,10 @@ fn delete(caller: SignedIn<Text>, request: Request, id: Str) -> Response {
   database.write(request, caller, (state, tx) => {
     viewer = access.writer_for(tx)
     _ = viewer.study(state, id)  // This fails unless the campus has such a study.
-    state.studies.remove(viewer.key(id))
-    state.plans.remove(viewer.key(id))
-    state.rankings.remove(viewer.key(id))
+    key = viewer.key(id)
+    state.studies.remove(key)
+    state.plans.remove(key)
+    state.rankings.remove(key)
     http.empty(204)
   })
 }

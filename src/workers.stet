@@ -79,19 +79,23 @@ fn attempt(rank: pure fn() -> List<Entry>) -> Outcome {
 
 fn save(edit state: State, tx: Tx, id: Str, outcome: Outcome) {
   viewer = access.writer_for(tx)
-  if not state.studies.has(viewer.key(id)) { return }  // It was deleted while it ran.
+  key = viewer.key(id)
+  if not state.studies.has(key) { return }  // It was deleted while it ran.
 
   var study = viewer.study(state, id)
   if study.status is not :queued { return }  // The first result stands.
+  if not state.plans.has(key) or state.rankings.has(key) {
+    panic("a queued study has a plan and no ranking")
+  }
 
   match outcome {
     :ranked(entries) => {
       study.status = :done
-      state.rankings.insert(viewer.key(id), Private(tx.user_id, entries))
+      state.rankings.insert(key, Private(tx.user_id, entries))
     }
     :failed => study.status = :failed
     :deleted => panic("a deleted study doesn't come back")
   }
 
-  state.studies.put(viewer.key(id), Private(tx.user_id, study))
+  state.studies.put(key, Private(tx.user_id, study))
 }

@@ -21,7 +21,9 @@ test "a study's first result is saved, and a second changes nothing" {
     created_at: Moment.epoch(),
   }))
 
-  entries = ranking.rank(plan_of([], [1], [2]))
+  wanted = plan_of([], [1], [2])
+  state.plans.put(("north", "id"), Private("north", wanted))
+  entries = ranking.rank(wanted)
   first_works = each(true, false)
   for works in [first_works, not first_works] {
     save(edit state, tx, "id", if works { :ranked(entries) } else { :failed })

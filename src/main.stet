@@ -13,6 +13,7 @@ import server/saved_state
 import ./access
 import ./accounts
 import ./downloads
+import ./privacy
 import ./state { database }
 import ./studies
 import ./workers

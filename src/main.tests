@@ -178,6 +178,32 @@ test "a rerun ranks the changed topology, and leaves the first study as it was" 
   })
 }
 
+// These studies all have the same candidates, so no stored rule could tell their rankings apart.
+test "studies that run at the same time each get the ranking of their own files" with scenarios {
+  with_server(() => {
+    campuses = [sign_up("north"), sign_up("south")]
+    replies = simulate(only: [], () => {
+      sent = tasks.map_index(4, i => send_form(campuses[i % 2], "/studies", "Core", [
+        ("topology", "from,to,cost\n1,2,{i + 1}\n1,3,10\n"),
+        ("sources", sources),
+        ("receivers", receivers),
+        ("candidates", "candidate,router\nrp,1\n"),
+      ]))
+
+      wait(1s)
+      sent
+    })
+
+    for i, accepted in replies {
+      path = finished(campuses[i % 2], accepted)
+      expect sheet(campuses[i % 2], "{path}/ranking.csv")[1..]
+        == ["1,rp,reachable,1.0000,{i + 11},0"]
+      expect sheet(campuses[i % 2], "{path}/receivers.csv")[1]
+        == "rp,tv,1,2,routed,1,{i + 1},{i + 1},1.0000"
+    }
+  })
+}
+
 fn count_stored_rows() -> Int {
   ["studies", "plans", "rankings"].sum(name => stored_rows(name).size)
 }

@@ -29,6 +29,19 @@ test "every file is needed" {
     and e.public_message() == "sources: is needed"
 }
 
+test "an upload that lacks one file is told which" {
+  files: List<(Str, Str)> = [
+    ("topology", "from,to,cost\n1,2,3"),
+    ("sources", "set,router\ntv,1"),
+    ("receivers", "set,router\ntv,2"),
+    ("candidates", "candidate,router\nrp,1"),
+  ]
+
+  left_out = files[each(0..4)].0
+  expect plan_in(form_of(files.filter(file => file.0 != left_out))) fails e
+    and e.public_message() == "{left_out}: is needed"
+}
+
 test "a file's problem names the file" {
   expect problem(receivers: "tv,x") == "receivers.router: must be a whole number, on line 2"
   expect problem(sources: "") == "sources: needs a header, and at least one line under it"

@@ -20,6 +20,7 @@ pub type Network {
   costs: List<u32>,
   ends: ProofOnly<List<(Int, Int)>>,
 }
+  // The graph has the topology's links, in both directions and at their costs, and no others.
   claim plan.has_link_ends(@topology)
   claim are_numbered(@topology.routers, @nodes)
   claim @links.graph.node_count == @topology.routers.size
@@ -74,6 +75,7 @@ pub type Tree {
   pub readonly network: read Network,
   paths: graph.ShortestPaths,
 }
+  // Together, these make each cost the shortest. proofs/network.stet shows why.
   claim @network.topology.routers.has(@root)
   claim found(@network, @paths, @root) == 0
   claim no_link_is_a_shortcut(@network, @paths)
@@ -86,7 +88,6 @@ pub fn Network.tree_from(self, root: Router) -> Tree {
 
   // allow(slow-guard): it checks a list of one.
   shortest = @links.shortest_paths([node_of(@nodes, root)], @costs)
-  proof relaxed_edges_leave_no_shortcut(self, shortest)
   proof last_edges_are_links(self, shortest, root)
   Tree { root, network: self, paths: shortest }
 }

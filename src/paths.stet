@@ -58,8 +58,6 @@ proof fn path_reverses(links: [Link], from: Router, to: Router, cost: Int) {
     } by {
       if across(link, to) is some(end) {
         path_reverses(links, from, end, cost - link.cost)
-        prove has_path(links, to, to, 0)
-        prove has_path(links, to, end, link.cost)
         paths_join(links, to, end, from, link.cost, cost - link.cost)
       }
     }
@@ -69,6 +67,7 @@ proof fn path_reverses(links: [Link], from: Router, to: Router, cost: Int) {
 pub proof fn distance_is_symmetric(links: [Link], a: Router, b: Router) {
   claim distance(links, a, b) == distance(links, b, a)
 
+  // The cheapest path each way is also a path the other way.
   if distance(links, a, b) is some(cost) { path_reverses(links, a, b, cost) }
   if distance(links, b, a) is some(cost) { path_reverses(links, b, a, cost) }
 }

@@ -218,6 +218,5 @@ pub fn Plan.receivers_of(self, set: Group) -> read Group {
   claim never panics
   claim @receivers.has(result) and result.name == set.name
 
-  proof every_plan_is_consistent(self)
   find(@receivers, set.name) else panic("each set has receivers")
 }

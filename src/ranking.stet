@@ -52,15 +52,9 @@ fn entries_for(wanted: Plan) -> List<Entry> {
     }
   }
 
-  proof plan.every_plan_is_consistent(wanted)
   network = Network(wanted.topology)
   pairs = routing.pairs_of(network, wanted)
-  entries = wanted.candidates.map(candidate => entry_for(wanted, network, pairs, candidate))
-  prove every i, candidate in wanted.candidates {
-    entries[i].name == candidate.name and is_entry_for(entries[i], wanted, candidate)
-  }
-
-  entries
+  wanted.candidates.map(candidate => entry_for(wanted, network, pairs, candidate))
 }
 
 spec fn is_entry_for(entry: Entry, wanted: Plan, candidate: Group) -> Bool {
@@ -116,9 +110,6 @@ proof fn no_cut_off_means_all_reach(
   claim is_reached_by_all(candidate, wanted)
 
   routing.no_receiver_is_left_out(pairs, wanted)
-  prove every i, pair in pairs {
-    not is_cut_off(routes[i]) and reaches(pair.receiver, candidate, wanted)
-  }
 }
 
 spec fn is_cut_off(route: Route) -> Bool { route is :source_cut_off(_) | :receiver_cut_off }

@@ -74,15 +74,9 @@ pub proof fn no_receiver_is_left_out(pairs: [Pair], wanted: Plan) {
   claim every set in wanted.receivers {
     every receiver in set.routers { pairs.any(pair => pair.receiver == receiver) }
   } by {
-    plan.every_plan_is_consistent(wanted)
     if wanted.sources.first_where(group => group.name == set.name) is some(sources) {
       prove is_listed(wanted.sources, set.name, sources.routers[0])
       prove is_listed(wanted.receivers, set.name, receiver)
-      prove pairs.count(
-        pair => pair.set == set.name
-          and pair.source == sources.routers[0]
-          and pair.receiver == receiver
-      ) == 1
     }
   }
 }
@@ -102,10 +96,6 @@ pub fn pairs_of(network: Network, wanted: Plan) -> List<Pair> {
     })
 
     receivers = wanted.receivers_of(sources)
-    prove every router: Router {
-      receivers.routers.has(router) == is_listed(wanted.receivers, sources.name, router)
-    }
-
     prove every router: Router { not is_listed(wanted.sources[..index], sources.name, router) }
     pairs.append(pairs_between(network, sources, receivers))
   }
@@ -211,7 +201,6 @@ pub fn pairs_and_routes(wanted: Plan, candidate: Group) -> (List<Pair>, List<Rou
   claim are_pairs_of(result.0, wanted)
   claim are_routes(result.1, wanted.topology.links, candidate.routers, result.0)
 
-  proof plan.every_plan_is_consistent(wanted)
   network = Network(wanted.topology)
   pairs = pairs_of(network, wanted)
   routes = routes_through(network, candidate, pairs)

@@ -52,14 +52,6 @@ spec fn each_cost_ends_with_a_link(
   }
 }
 
-proof fn relaxed_edges_leave_no_shortcut(network: Network, search: graph.ShortestPaths) {
-  require every node in 0..network.links.graph.node_count {
-    not search.has_path(node) or network.links.out_edges_are_relaxed(search, node, network.costs)
-  }
-
-  claim no_link_is_a_shortcut(network, search)
-}
-
 proof fn last_edges_are_links(network: Network, search: graph.ShortestPaths, root: Router) {
   require network.topology.routers.has(root)
   require every node in 0..network.links.graph.node_count {

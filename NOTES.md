@@ -26,9 +26,13 @@
 6. A study that was accepted gets its ranking, even after a crash, and doesn't have to wait for
    another campus's backlog.
 7. A ranking always belongs to the files that it was made from. A rerun never changes an earlier one.
+8. A study begins as queued, and finishes once. It has a ranking exactly when it's done, and that
+   ranking has each of its own candidates once.
+9. A stored plan names only routers of its topology, and each of its sets has sources and receivers.
 
 ## Other rules
-- Stretches are compared as exact fractions. Only what's shown is rounded, to four places.
+- Stretches are compared as exact fractions. Only what's shown is rounded, to four places, with a
+  half going up.
 - Names are compared byte by byte, so case matters, and "rp10" comes before "rp2".
 - Candidates that have no numbers are in order of name, however many receivers they miss.
 - A repeated line among the sources, receivers or candidates counts once. A router that's in two

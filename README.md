@@ -60,26 +60,56 @@ Each is UTF-8 CSV with a header, and other columns are ignored. A router is a nu
 | `candidates` | `candidate,router` | A placement. Lines that share a name make an anycast set | 2,000 |
 
 A study may have 10,000 routers, 100,000 source and receiver pairs, 100 members in an anycast set
-and 16 MiB of files. The largest takes about 12 seconds. A campus may keep 500 studies.
+and 16 MiB of files. The largest takes 12 to 20 seconds. A campus may keep 500 studies.
 
 ## What's proved, and what isn't
 
-**Proved,** for every study that finishes:
-- Given the path costs, a receiver uses its nearest member, with equal costs going to the lower
-  router number. Unless it's on its source's router, its stretch is the cost from the source to that
-  member and on to it, over the shortest cost. It's `receiver_cut_off` exactly when it reaches no
-  member.
-- Given those routes, a candidate's numbers are the worst stretch and the sum of the path costs. It
-  has none exactly when some pair is cut off.
-- The ranking has every candidate, in order of worst stretch, total cost and name, with the
-  unreachable ones last.
-- A request can open only its own campus's stored rows. That trusts sign-in, and leaves out the
-  workers, which read a plan for the campus that queued it.
+**Proved of a ranking,** starting from a study's plan, which is its four files once they've been read:
+- A plan names only routers that are in its topology, each of its sets has both sources and
+  receivers, and it has a candidate. Any files that agree in that way, repeat no group's name and
+  keep to the limits on lines make a plan.
+- Each source is paired exactly once with each receiver of its set, and with no other.
+- A shortest cost is that of the cheapest chain of links, and is missing only if there's no chain.
+- A receiver uses its nearest member, with equal costs going to the lower router number, and is
+  `receiver_cut_off` exactly when it reaches none. Unless it's on its source's router, its stretch is
+  the cost from the source to that member and on to it, over the shortest cost.
+- That stretch is never below one, even as it's shown. It's rounded to the nearest fourth place,
+  with a half going up.
+- The ranking has each candidate once, with the worst stretch and the total path cost of its own
+  routes. If any pair is cut off, it has a count of those pairs and no other numbers.
+- It's in order of worst stretch, total cost and name, with the unreachable ones last.
+- The pairs and routes behind receivers.csv follow the same rules.
+- No plan makes the ranking panic. That leaves out adding up a candidate's total, which could only
+  overflow with about 90 times the pairs that an upload may have.
 
-**Checked at run time:** no stretch is below one, no router is listed twice in a set, a campus
-changes only its own rows, and a study's files and ranking are never edited.
+These proofs trust the claims of Stet's graph library, and say nothing of time or memory. They stop
+before the results are saved, or laid out as CSV.
 
-**Only tested:** finding the shortest paths, pairing sources with receivers, and passing each step's
-answer to the next (all against a slow model of the whole ranking); reading the files; writing and
-rounding the sheets; reruns; finishing after a crash or a full disk; and that one campus's backlog
-doesn't hold up another.
+**Proved of every route and job,** and also checked at each change:
+- A campus changes only its own rows.
+- A study always has its plan, and nothing of it is left when it goes. A plan or a ranking is never
+  edited.
+- A study begins as `queued`, and once it's `done` or `failed` it stays so. It has a ranking exactly
+  when it's `done`.
+
+These trust the store. Adding a study and saving its result first test that the rows they find obey
+these rules, and panic if not. That a valid request is accepted is only tested.
+
+**Proved of privacy,** trusting sign-in:
+- A request can open only its own campus's stored rows. That leaves out the workers, which read a
+  plan for the campus that queued it.
+- Looking up a study, its plan or its ranking gives the same answer or refusal, whatever another
+  campus has stored. The list of studies and the whole HTTP replies are only tested for that, and
+  how long they take isn't checked.
+
+**Checked at run time:** a saved ranking names each of its plan's candidates once and no others, no
+router is listed twice in a set, a campus keeps at most 500 studies, and a stored plan is still
+consistent when it's loaded.
+
+**Only tested:**
+- Reading the files, their limits, and which files a rerun keeps.
+- Writing the sheets. Every cell under the headers is compared with a slow model on drawn plans,
+  including those with pairs cut off, and the two sheets are compared with each other.
+- That a worker saves the ranking of the study's own plan, and a download reads that study's.
+- That an accepted study finishes, even after a crash or a full disk.
+- That campuses with backlogs take turns at the workers, and don't hold up another campus.

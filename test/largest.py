@@ -5,70 +5,11 @@ A simulation can't show these things, since a study takes no time in one: that t
 server's limits, that one campus's backlog doesn't hold up another, and that a kill in the middle of
 a study loses nothing.
 """
-import csv
 import heapq
-import io
 import json
-import os
-import random
-import subprocess
 import time
-import urllib.request
 
-ROUTERS, LINKS, MAX_COST = 10_000, 50_000, 16_777_215
-
-
-def start():
-    server = subprocess.Popen([os.environ["PROGRAM"]], stdout=subprocess.PIPE)
-    assert server.stdout.readline(), "the server didn't start"
-    return server
-
-
-def call(method, path, token=None, body=None, content_type="application/json"):
-    headers = {"content-type": content_type} if body else {}
-    if token:
-        headers["authorization"] = f"Bearer {token}"
-    request = urllib.request.Request(os.environ["URL"] + path, body, headers, method=method)
-    with urllib.request.build_opener(urllib.request.ProxyHandler({})).open(request, timeout=200) as reply:
-        return reply.read().decode("utf-8-sig")
-
-
-def join(name):
-    login = json.dumps({"name": name, "password": "a long password"}).encode()
-    return json.loads(call("POST", "/join", body=login))["token"]
-
-
-def upload(token, path, files):
-    """Sends a form, given each file's rows, and returns the new study's path."""
-    part = "--part\r\nContent-Disposition: form-data; name="
-    body = f'{part}"title"\r\n\r\nCore\r\n'
-    for name, rows in files.items():
-        text = "\n".join(",".join(map(str, row)) for row in rows)
-        body += f'{part}"{name}"; filename="{name}.csv"\r\n\r\n{text}\r\n'
-    body += "--part--\r\n"
-    reply = call("POST", path, token, body.encode(), "multipart/form-data; boundary=part")
-    return "/studies/" + json.loads(reply)["id"]
-
-
-def study_files(links, sources, receivers, candidates):
-    return {
-        "topology": [("from", "to", "cost")] + links,
-        "sources": [("set", "router")] + sources,
-        "receivers": [("set", "router")] + receivers,
-        "candidates": [("candidate", "router")] + candidates,
-    }
-
-
-def wait_for(token, path):
-    deadline = time.monotonic() + 300
-    while (status := json.loads(call("GET", path, token))["status"]) == "queued":
-        assert time.monotonic() < deadline, "the study never finished"
-        time.sleep(0.05)
-    assert status == "done", status
-
-
-def download(token, path):
-    return list(csv.DictReader(io.StringIO(call("GET", path, token))))
+from helpers import call, download, join, largest_study, start, study_files, upload, wait_for
 
 
 def timed(label, action):
@@ -76,22 +17,6 @@ def timed(label, action):
     result = action()
     print(f"{label}: {time.monotonic() - began:.2f} s", flush=True)
     return result
-
-
-def largest_study():
-    """Returns a study that reaches every limit at once, with one candidate of 100 members."""
-    rng = random.Random(1)
-    routers = rng.sample(range(2**32), ROUTERS)
-    ends = list(zip(routers, routers[1:]))
-    ends += [rng.sample(routers, 2) for _ in range(LINKS - len(ends))]
-    links = [(a, b, rng.randint(1, MAX_COST)) for a, b in ends]
-    sets = [f"set{i}".ljust(100, "x") for i in range(1_000)]
-    sources = [(name, rng.choice(routers)) for name in sets]
-    receivers = [(name, router) for name in sets for router in rng.sample(routers, 100)]
-    members = rng.sample(routers, 2_000)
-    candidates = [("anycast", router) for router in members[:100]]
-    candidates += [(f"rp{router}".ljust(100, "x"), router) for router in members[100:]]
-    return links, sources, receivers, candidates
 
 
 def costs_from(root, links):

@@ -1,0 +1,88 @@
+"""What the scripts share: a client of the built server, and the largest study."""
+import csv
+import io
+import json
+import os
+import random
+import subprocess
+import time
+import urllib.request
+
+ROUTERS, LINKS, MAX_COST = 10_000, 50_000, 16_777_215
+
+
+def start():
+    server = subprocess.Popen([os.environ["PROGRAM"]], stdout=subprocess.PIPE)
+    assert server.stdout.readline(), "the server didn't start"
+    return server
+
+
+def call(method, path, token=None, body=None, content_type="application/json"):
+    headers = {"content-type": content_type} if body else {}
+    if token:
+        headers["authorization"] = f"Bearer {token}"
+    request = urllib.request.Request(os.environ["URL"] + path, body, headers, method=method)
+    with urllib.request.build_opener(urllib.request.ProxyHandler({})).open(request, timeout=200) as reply:
+        return reply.read().decode("utf-8-sig")
+
+
+def join(name):
+    login = json.dumps({"name": name, "password": "a long password"}).encode()
+    return json.loads(call("POST", "/join", body=login))["token"]
+
+
+def form(files):
+    """Returns a form's body, given each file's rows."""
+    part = "--part\r\nContent-Disposition: form-data; name="
+    body = f'{part}"title"\r\n\r\nCore\r\n'
+    for name, rows in files.items():
+        text = "\n".join(",".join(map(str, row)) for row in rows)
+        body += f'{part}"{name}"; filename="{name}.csv"\r\n\r\n{text}\r\n'
+    return (body + "--part--\r\n").encode()
+
+
+def send_form(token, path, body):
+    """Returns the new study's path."""
+    reply = call("POST", path, token, body, "multipart/form-data; boundary=part")
+    return "/studies/" + json.loads(reply)["id"]
+
+
+def upload(token, path, files):
+    return send_form(token, path, form(files))
+
+
+def study_files(links, sources, receivers, candidates):
+    return {
+        "topology": [("from", "to", "cost")] + links,
+        "sources": [("set", "router")] + sources,
+        "receivers": [("set", "router")] + receivers,
+        "candidates": [("candidate", "router")] + candidates,
+    }
+
+
+def wait_for(token, path):
+    deadline = time.monotonic() + 300
+    while (status := json.loads(call("GET", path, token))["status"]) == "queued":
+        assert time.monotonic() < deadline, "the study never finished"
+        time.sleep(0.05)
+    assert status == "done", status
+
+
+def download(token, path):
+    return list(csv.DictReader(io.StringIO(call("GET", path, token))))
+
+
+def largest_study():
+    """Returns a study that reaches every limit at once, with one candidate of 100 members."""
+    rng = random.Random(1)
+    routers = rng.sample(range(2**32), ROUTERS)
+    ends = list(zip(routers, routers[1:]))
+    ends += [rng.sample(routers, 2) for _ in range(LINKS - len(ends))]
+    links = [(a, b, rng.randint(1, MAX_COST)) for a, b in ends]
+    sets = [f"set{i}".ljust(100, "x") for i in range(1_000)]
+    sources = [(name, rng.choice(routers)) for name in sets]
+    receivers = [(name, router) for name in sets for router in rng.sample(routers, 100)]
+    members = rng.sample(routers, 2_000)
+    candidates = [("anycast", router) for router in members[:100]]
+    candidates += [(f"rp{router}".ljust(100, "x"), router) for router in members[100:]]
+    return links, sources, receivers, candidates

@@ -8,3 +8,6 @@ limits src/main.stet
   may edit ($DATA or data) including $MORE_DATA
   // So that no change is let off the proofs of the rules in src/state.stet.
   nobody may use saved_state.Tx.skip_proof
+  // Long work is shared between campuses: a study by its queue, and a request by taking turns.
+  only src/turns may use http.Request.compute
+  only src/turns, src/workers may use cores.compute

@@ -7,6 +7,7 @@ import ./access
 import ./plan
 import ./reports
 import ./state { database }
+import ./turns
 
 pub fn add_routes(edit router: http.Router<Text>) {
   router.read("GET /studies/:id/ranking.csv", download_ranking)
@@ -41,7 +42,7 @@ fn download_receivers(
     (viewer.plan(state, id), chosen.candidate else entries[0].name)
   })
 
-  request.compute(() => {
+  turns.compute(caller, request, :download, () => {
     candidate = plan.find(wanted.candidates, name)
       else fail error.not_found("the study has no candidate with that name")
     sheets.download("receivers.csv", reports.receivers_sheet(wanted, candidate))

@@ -9,6 +9,7 @@ import server/verbs { Verbs }
 import ./access
 import ./plan { Plan }
 import ./state { database, State, Study }
+import ./turns
 import ./upload
 import ./workers
 
@@ -57,7 +58,7 @@ fn show(caller: SignedIn<Text>, request: Request, id: Str) -> StudyResponse {
 
 fn create(caller: SignedIn<Text>, request: Request, form: multipart.Form) -> Response {
   title = error.check_field("title", upload.title(form), "is needed")
-  wanted = request.compute(() => upload.plan_in(form))
+  wanted = turns.compute(caller, request, :upload, () => upload.plan_in(form))
   database.write(request, caller, (state, tx) => {
     add(edit state, edit tx, Study { title, created_at: tx.now }, wanted)
   })
@@ -67,7 +68,7 @@ fn create(caller: SignedIn<Text>, request: Request, form: multipart.Form) -> Res
 fn rerun(caller: SignedIn<Text>, request: Request, id: Str, form: multipart.Form) -> Response {
   new_title = upload.title(form)
   earlier_plan = database.read(request, state => access.viewer_for(caller).plan(state, id))
-  wanted = request.compute(() => upload.plan_in(form, earlier_plan))
+  wanted = turns.compute(caller, request, :upload, () => upload.plan_in(form, earlier_plan))
   database.write(request, caller, (state, tx) => {
     earlier = access.writer_for(tx).study(state, id)  // This fails if it was deleted meanwhile.
     study = Study { title: new_title else earlier.title, created_at: tx.now, rerun_of: id }

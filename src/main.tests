@@ -334,6 +334,34 @@ test "a campus that's alone still leaves a worker free" with scenarios {
   })
 }
 
+fn count_jobs() -> Int { stored_rows("kit_jobs").size }
+
+// A deleted study's job stays until a worker reaches it, and here the workers are slow.
+test "a campus can't pile up jobs by adding studies and deleting them" with scenarios {
+  set_time_limit(2m)
+  with_server(() => {
+    (north, south) = (sign_up("north"), sign_up("south"))
+    set_disk_fault(:slow(1s))
+    var accepted = List<Int>()
+    for _ in 0..12 {
+      replies = tasks.map_index(100, _ => add_study(north))
+      ids = replies.filter(reply => reply.status() == 202).map(reply => reply.text_at("id"))
+      expect replies.all(reply => reply.status() == 202 or reply.text_at("error") == "busy")
+      expect tasks.map(ids, id => north.delete("/studies/{id}").status()).all(it => it == 204)
+      accepted.push(ids.size)
+    }
+
+    // It may still delete a full backlog, and queue another.
+    expect accepted[..10].all(count => count == 100)
+    expect count_jobs() <= 1_000
+    expect add_study(south).status() == 202
+
+    set_disk_fault(:ok)
+    expect becomes_true(1m, () => count_jobs() == 0)
+    _ = finished(north, add_study(north))
+  })
+}
+
 fn set_up_customer(name: Str) -> Customer {
   (owner, spare) = (sign_up(name), log_in(name))
   path = finished(owner, add_study(owner, "{name}'s core", more_candidates: "{name},1"))

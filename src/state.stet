@@ -7,7 +7,7 @@ import ./access { Viewer }
 import ./plan { Plan }
 import ./ranking { Entry }
 
-const max_studies = 500
+pub const max_studies = 500
 
 pub type Title = Text where 1 <= it.size <= 200
 

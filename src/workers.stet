@@ -10,7 +10,7 @@ import server/private_rows { Private }
 import server/saved_state { Tx }
 import ./access
 import ./ranking { Entry }
-import ./state { database, State }
+import ./state { database, max_studies, State }
 
 // Other modules can't build one, so only `queue` can say which campus a job reads for.
 pub type Run { pub readonly campus: Text, pub readonly study: Text }
@@ -23,8 +23,14 @@ Runs is jobs.Queue {
   Value = Run
 }
 
+// A deleted study's job stays until a worker reaches it, so the quota of studies doesn't limit
+// jobs. This lets a campus delete a full backlog and queue another.
+const max_jobs = 2 * max_studies
+
 // Call this in the change that adds the study.
 pub inline fn queue(edit tx: Tx, study: Str) {
+  claim if succeeds { Runs {}.count_for(tx, tx.user_id) <= max_jobs }
+
   campus = copy tx.user_id
   Runs {}.add(edit tx, campus, Run { campus, study })
 }

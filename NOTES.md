@@ -47,6 +47,8 @@
 - Three studies run at once, and at most two of one campus's. Campuses take turns at a free worker,
   though not always evenly: of two with backlogs, one may keep two workers and the other one.
   Deleting a study doesn't stop work that has begun, but its result is dropped.
+- A study that's deleted while it's queued keeps its place until a worker reaches it. A campus that
+  has 1,000 places, counting those, gets 429 `busy` for another study.
 - Two of a campus's uploads are read at once, and two of its receivers.csv are worked out at once.
   Its others wait, for up to 20 s and 100 s, and then get 429 `busy`.
 - A study is `failed` only if the program panics on it, or it takes five minutes of CPU time.

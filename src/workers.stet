@@ -32,6 +32,10 @@ pub inline fn queue(edit tx: Tx, study: Str) {
   claim if succeeds { Runs {}.count_for(tx, tx.user_id) <= max_jobs }
 
   campus = copy tx.user_id
+  if Runs {}.count_for(tx, campus) >= max_jobs {
+    fail error.new(429, "Your deleted studies are still in the queue. Try later.", code: "busy")
+  }
+
   Runs {}.add(edit tx, campus, Run { campus, study })
 }
 

@@ -1,4 +1,5 @@
 // These tests run the real server on a simulated network, disk and clock.
+import csv
 import tasks
 import server/access_test { Customer }
 import server/request_search
@@ -136,6 +137,21 @@ test "each receiver's stretch is downloaded for the best candidate, or a chosen 
     expect sheet(north, "{path}?candidate=annex")[1..]
       == ["annex,tv,1,2,receiver_cut_off,,,2,", "annex,tv,1,3,receiver_cut_off,,,3,"]
     expect north.get("{path}?candidate=attic").status() == 404
+  })
+}
+
+// The ranking has a ' before such names, so that a spreadsheet leaves them as they are.
+test "a candidate is found by the name that was uploaded, or the one that the ranking shows"
+    with scenarios {
+  with_server(() => {
+    name = each("10.0.0.1", "007", "3-4", "=rp", "'=rp", "'tis")
+    north = sign_up("north")
+    path = finished(north, add_study(north, more_candidates: "{name},1"))
+    shown = csv.rows(sheet(north, "{path}/ranking.csv")[1], ',')[0][1]
+    for asked in [name, shown] {
+      rows = sheet(north, "{path}/receivers.csv?candidate={asked.percent_encode()}")
+      expect csv.rows(rows[1], ',')[0] == [shown, "tv", "1", "2", "routed", "1", "2", "2", "1.0000"]
+    }
   })
 }
 

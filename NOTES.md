@@ -53,3 +53,4 @@
   Its others wait, for up to 20 s and 100 s, and then get 429 `busy`.
 - A study is `failed` only if the program panics on it, or it takes five minutes of CPU time.
 - In a download, a name that a spreadsheet would run or turn into a number has a `'` before it.
+  `?candidate=` takes a name with or without that, and one that was uploaded as it's sent comes first.

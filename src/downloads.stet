@@ -1,4 +1,5 @@
 // The routes that send a finished study's results as CSV.
+import csv
 import error
 import server/http { Request, Response, SignedIn }
 import server/sheets
@@ -43,7 +44,9 @@ fn download_receivers(
   })
 
   turns.compute(caller, request, :download, () => {
+    // The name may be as a sheet shows it, with a ' before it.
     candidate = plan.find(wanted.candidates, name)
+      else plan.find(wanted.candidates, csv.unescape_formula(name))
       else fail error.not_found("the study has no candidate with that name")
     sheets.download("receivers.csv", reports.receivers_sheet(wanted, candidate))
   })

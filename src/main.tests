@@ -155,6 +155,16 @@ test "a candidate is found by the name that was uploaded, or the one that the ra
   })
 }
 
+test "a name that was uploaded comes before one that's only shown that way" with scenarios {
+  with_server(() => {
+    north = sign_up("north")
+    path = finished(north, add_study(north, more_candidates: "007,1\n'007,4"))
+    for (name, rp) in [("007", "1"), ("%27007", "4")] {
+      expect csv.rows(sheet(north, "{path}/receivers.csv?candidate={name}")[1], ',')[0][5] == rp
+    }
+  })
+}
+
 test "a study has no ranking until it's done" with scenarios {
   with_server(() => {
     north = sign_up("north")

@@ -10,7 +10,9 @@ by its shortest-path cost. NOTES.md has the rules, and what was decided where th
     stet build && tmp/main
 
 It listens on 127.0.0.1:8080 and saves to data/. `HOST`, `PORT` and `DATA` change those, and `HOSTS`
-lists any names that it's called by. From this folder:
+lists any names that it's called by. Studies are kept in memory too, and a large one takes about
+1.3 MB, so allow about 1.5 GB (`STET_MEMORY`) for each campus that may keep 500 of those. From this
+folder:
 
     field() { sed -E "s/.*\"$1\":\"([^\"]*)\".*/\1/"; }
     TOKEN=$(curl -s 127.0.0.1:8080/join --json '{"name":"north","password":"a long password"}' | field token)
@@ -49,8 +51,9 @@ A pair's status is `routed`, `local` (on its source's own router), `receiver_cut
 
 ## Files
 
-Each is UTF-8 CSV with a header, and other columns are ignored. A router is a number from 0 to
-4,294,967,295, and a name has up to 100 bytes.
+Each is UTF-8 CSV with a header. It may have up to 100 columns, no two with the same name, and those
+that aren't listed here are ignored. A router is a number from 0 to 4,294,967,295, and a name has up
+to 100 bytes.
 
 | File | Columns | A line is | Most lines |
 |-|-|-|-:|
@@ -60,14 +63,14 @@ Each is UTF-8 CSV with a header, and other columns are ignored. A router is a nu
 | `candidates` | `candidate,router` | A placement. Lines that share a name make an anycast set | 2,000 |
 
 A study may have 10,000 routers, 100,000 source and receiver pairs, 100 members in an anycast set
-and 16 MiB of files. The largest takes 12 to 20 seconds. A campus may keep 500 studies.
+and a form of 16 MiB. The largest takes 12 to 20 seconds. A campus may keep 500 studies.
 
 ## What's proved, and what isn't
 
 **Proved of a ranking,** starting from a study's plan, which is its four files once they've been read:
 - A plan names only routers that are in its topology, each of its sets has both sources and
-  receivers, and it has a candidate. Any files that agree in that way, repeat no group's name and
-  keep to the limits on lines make a plan.
+  receivers, and it has a candidate. Files that agree in that way make a plan, though an upload
+  still refuses one that's over a limit.
 - Each source is paired exactly once with each receiver of its set, and with no other.
 - A shortest cost is that of the cheapest chain of links, and is missing only if there's no chain.
 - A receiver uses its nearest member, with equal costs going to the lower router number, and is
@@ -87,13 +90,17 @@ before the results are saved, or laid out as CSV.
 
 **Proved of every route and job,** and also checked at each change:
 - A campus changes only its own rows.
-- A study always has its plan, and nothing of it is left when it goes. A plan or a ranking is never
-  edited.
+- A study always has its plan, and its plan and ranking go when it does. Its job may stay in the
+  queue for a while. A plan or a ranking is never edited.
 - A study begins as `queued`, and once it's `done` or `failed` it stays so. It has a ranking exactly
   when it's `done`.
 
 These trust the store. Adding a study and saving its result first test that the rows they find obey
-these rules, and panic if not. That a valid request is accepted is only tested.
+these rules, and panic if not. That a valid request is accepted is only tested, and so is that a
+deletion removes the study that was asked for and no other.
+
+**Proved of the queue:** adding a study never leaves its campus with over 1,000 jobs, counting those
+of deleted studies.
 
 **Proved of privacy,** trusting sign-in:
 - A request can open only its own campus's stored rows. That leaves out the workers, which read a
@@ -113,3 +120,4 @@ consistent when it's loaded.
 - That a worker saves the ranking of the study's own plan, and a download reads that study's.
 - That an accepted study finishes, even after a crash or a full disk.
 - That campuses with backlogs take turns at the workers, and don't hold up another campus.
+- That a campus's many uploads or downloads don't hold up another's study.

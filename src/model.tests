@@ -97,6 +97,27 @@ fn standing(name: Str, found: [Row]) -> Standing {
   Standing { is_cut_off: false, worst, total_cost, name, cut_off_pairs }
 }
 
+// Returns each two routers that disagree, lowest first, with the cheapest cost each way.
+pub fn disagreements(topology: Topology) -> List<(Router, Router, Int, Int)> {
+  var found = List<(Router, Router, Int, Int)>()
+  for first in topology.routers.sorted() {
+    for second in topology.routers.filter(router => router > first).sorted() {
+      there = cheapest_line(topology, first, second) else continue
+      back = cheapest_line(topology, second, first) else continue
+      if there != back { found.push((first, second, there, back)) }
+    }
+  }
+
+  found
+}
+
+fn cheapest_line(topology: Topology, from: Router, to: Router) -> Int? {
+  topology.links
+    .filter(link => link.from == from and link.to == to)
+    .map(link => Int(link.cost))
+    .min()
+}
+
 fn any_group(edit rng: random.Rng, name: Str, routers: [Router]) -> Group {
   chosen = List.filled_by(1 + rng.below(3), _ => routers[rng.below(routers.size)])
   group(name, Set.of(chosen).keys().sorted())

@@ -204,6 +204,61 @@ test "a rerun ranks the changed topology, and leaves the first study as it was" 
   })
 }
 
+const base_links = "1,2,2\n1,3,3\n1,4,2\n"
+
+// Uploads these lines as the topology, with every candidate but the annex.
+fn send_links(
+  client: TestClient,
+  links: Str,
+  title: Str = "Core",
+  path: Str = "/studies",
+) -> Reply {
+  send_form(client, path, title, [
+    ("topology", "from,to,cost\n{links}"),
+    ("sources", sources),
+    ("receivers", receivers),
+    ("candidates", "candidate,router\nlibrary,3\nside,4\npair,2\npair,3\n"),
+  ])
+}
+
+test "a topology is ranked as before if its cheapest lines each way agree" with scenarios {
+  with_server(() => {
+    added = each("", "2,1,2\n3,1,3\n4,1,2", "1,2,9\n2,1,50\n2,1,2\n4,4,1\n4,4,5", "1,2,100")
+    north = sign_up("north")
+    path = finished(north, send_links(north, "{base_links}{added}"))
+    expect sheet(north, "{path}/ranking.csv") == first_ranking[..4]
+  })
+}
+
+test "an upload or a rerun whose two directions disagree is refused, and nothing is saved"
+    with scenarios {
+  with_server(() => {
+    north = sign_up("north")
+    first = finished(north, send_links(north, "{base_links}2,1,2\n3,1,3\n4,1,2"))
+    listed = north.get("/studies").body
+    for (links, reason) in [
+      ("{base_links}2,1,100", "1 to 2 costs 2, but 2 to 1 costs 100, and 1 pair disagrees"),
+      ("{base_links}1,2,9\n2,1,9", "1 to 2 costs 2, but 2 to 1 costs 9, and 1 pair disagrees"),
+      (
+        "4,1,7\n1,4,2\n3,1,1\n3,1,8\n1,3,3\n1,2,2",
+        "1 to 3 costs 3, but 3 to 1 costs 1, and 2 pairs disagree",
+      ),
+    ] {
+      for path in ["/studies", "{first}/rerun"] {
+        refused = send_links(north, links, path: path)
+        expect refused.status() == 400 and refused.text_at("error") == "bad_request"
+        expect refused.text_at("field") == "topology"
+        expect refused.text_at("message")
+          == "topology: {reason} in all. Make the two costs equal, "
+            + "or write parallel links with their routers in the same order"
+      }
+    }
+
+    expect north.get("/studies").body == listed
+    expect count_stored_rows() == 3 and count_jobs() == 0
+  })
+}
+
 // These studies all have the same candidates, so no stored rule could tell their rankings apart.
 test "studies that run at the same time each get the ranking of their own files" with scenarios {
   with_server(() => {

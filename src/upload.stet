@@ -1,8 +1,9 @@
 // Reads a study from an upload form, and checks that its files agree with each other.
 import error
 import multipart { Form }
+import ./directions
 import ./input_files
-import ./plan { Group, Plan, max_members, max_pairs }
+import ./plan { Group, Link, Plan, max_members, max_pairs }
 import ./state { Title }
 
 // Returns none if the form has no title, or a browser sent it blank.
@@ -16,6 +17,7 @@ pub fn title(form: Form) -> Title? {
 pub fn plan_in(form: Form, earlier: Plan? = none) -> Plan {
   check_parts(form)
   topology = read_file(form, "topology", input_files.topology) else copy earlier?.topology
+  if topology is some(chosen) { check_directions(chosen.links) }
   sources = read_file(form, "sources", input_files.sources) else copy earlier?.sources
   receivers = read_file(form, "receivers", input_files.receivers) else copy earlier?.receivers
   candidates = read_file(form, "candidates", input_files.candidates) else copy earlier?.candidates
@@ -77,6 +79,23 @@ fn refusal_for(problem: plan.Problem) -> error.Error {
       panic("no file is read that way")
   }
 }
+
+// This isn't a rule of `Plan`, since plans that were saved before it still have to load.
+fn check_directions(links: [Link]) {
+  found = directions.disagreements(links)
+  pair = found.first() else return
+  in_all: error.Sentence = if found.size == 1 {
+    "1 pair disagrees"
+  } else {
+    "{found.size} pairs disagree"
+  }
+
+  costs: error.Sentence = "{pair.low} to {pair.high} costs {pair.cost}, but {pair.high} to {pair.low} costs {pair.cost_back}"
+  fail refusal("topology", "{costs}, and {in_all} in all. {how_to_mend}")
+}
+
+const how_to_mend: Literal =
+  "Make the two costs equal, or write parallel links with their routers in the same order"
 
 fn check_pairs(wanted: Plan) {
   var pairs = 0

@@ -96,3 +96,19 @@ test "a misnamed file, or one that's sent as text, isn't ignored" {
       and refused.public_message() == "{name}: {reason}"
   }
 }
+
+// The earlier plan is one that was saved before such topologies were refused.
+test "a rerun is refused if it keeps a topology that disagrees, but not if it mends it" {
+  earlier = plan_of([(1, 2, 2), (2, 1, 100)], [1], [2])
+  files: List<(Str, Str)> = [("receivers", "set,router\ntv,5")]
+  expect plan_in(form_of(files[..each(0, 1)]), earlier) fails e
+    and e.public_message().starts_with("topology: 1 to 2 costs 2, but 2 to 1 costs 100, and 1 pair")
+
+  mended = plan_in(form_of([("topology", "from,to,cost\n1,2,2\n2,1,2")]), earlier)
+  expect mended.topology.links.map(link => link.cost) == [2, 2]
+}
+
+test "a topology that disagrees is refused before the other files are read" {
+  expect plan_in(form_of([("topology", "from,to,cost\n1,2,2\n2,1,3"), ("sources", "")])) fails e
+    and error.field_of(e) == "topology"
+}

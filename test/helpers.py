@@ -6,6 +6,7 @@ import os
 import random
 import subprocess
 import time
+import urllib.error
 import urllib.request
 
 ROUTERS, LINKS, MAX_COST = 10_000, 50_000, 16_777_215
@@ -47,6 +48,16 @@ def send_form(token, path, body):
     return "/studies/" + json.loads(reply)["id"]
 
 
+def refusal_of(token, path, files):
+    """Returns the body of the 400 that this upload has to get."""
+    try:
+        upload(token, path, files)
+    except urllib.error.HTTPError as refusal:
+        assert refusal.code == 400, refusal
+        return json.load(refusal)
+    assert False, "the upload was accepted"
+
+
 def upload(token, path, files):
     return send_form(token, path, form(files))
 
@@ -78,7 +89,8 @@ def largest_study():
     routers = rng.sample(range(2**32), ROUTERS)
     ends = list(zip(routers, routers[1:]))
     ends += [rng.sample(routers, 2) for _ in range(LINKS - len(ends))]
-    links = [(a, b, rng.randint(1, MAX_COST)) for a, b in ends]
+    # Parallel links have their routers in the same order, so no two directions disagree.
+    links = [(min(a, b), max(a, b), rng.randint(1, MAX_COST)) for a, b in ends]
     sets = [f"set{i}".ljust(100, "x") for i in range(1_000)]
     sources = [(name, rng.choice(routers)) for name in sets]
     receivers = [(name, router) for name in sets for router in rng.sample(routers, 100)]

@@ -9,7 +9,7 @@ import heapq
 import json
 import time
 
-from helpers import call, download, join, largest_study, start, study_files, upload, wait_for
+from helpers import call, download, join, largest_study, refusal_of, start, study_files, upload, wait_for
 
 
 def timed(label, action):
@@ -56,6 +56,20 @@ def check_results(token, path, links, candidates):
         assert int(row["shortest_cost"]) == source[int(row["receiver"])]
 
 
+def check_disagreement(token, path):
+    """Sends as many pairs that disagree as a topology can hold, with the longest numbers."""
+    top = 2**32 - 1
+    pairs = [(top - i, top - 5_000 - j) for i in range(5_000) for j in range(5)]
+    links = [line for a, b in pairs for line in [(a, b, 16_777_215), (b, a, 16_777_214)]]
+    files = {"topology": [("from", "to", "cost")] + links}
+    low, high = top - 5_004, top - 4_999
+    assert timed("a refused topology", lambda: refusal_of(token, path + "/rerun", files))["message"] == (
+        f"topology: {low} to {high} costs 16777214, but {high} to {low} costs 16777215, "
+        "and 25000 pairs disagree in all. "
+        "Make the two costs equal, or write parallel links with their routers in the same order"
+    )
+
+
 def main():
     links, sources, receivers, candidates = largest_study()
     large = study_files(links, sources, receivers, candidates)
@@ -79,6 +93,7 @@ def main():
         wait_for(north, backlog[0])
         assert download(north, backlog[0] + "/ranking.csv") == download(north, first + "/ranking.csv")
         check_results(north, first, links, candidates)
+        check_disagreement(north, first)
 
         # The server stops cleanly even while a study is running.
         upload(north, first + "/rerun", {})

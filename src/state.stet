@@ -4,6 +4,7 @@ import server/private_rows { Private }
 import server/saved_state { Tx }
 import server/store
 import ./access { Viewer }
+import ./directions
 import ./plan { Plan }
 import ./ranking { Entry }
 
@@ -77,6 +78,11 @@ fn State.ranks_own_candidates(self, key: (Text, Text), viewer: Viewer) -> Bool {
   entries.map(entry => entry.name).sorted() == wanted.candidates.map(group => group.name).sorted()
 }
 
+fn do_directions_agree(stored: Private<Plan>?, viewer: Viewer) -> Bool {
+  wanted = viewer.peek(stored else return true) else return false
+  directions.disagreements(wanted.topology.links).is_empty()
+}
+
 pub State is saved_state.Stored {
   keeps_members = true
   keeps_jobs = true
@@ -117,6 +123,10 @@ pub State is saved_state.Stored {
     matching =
       rankings.all_changes(before.rankings, (key, _, _) => after.ranks_own_candidates(key, viewer))
     tx.guard_rule("a ranking has each of its plan's candidates once, and no others", matching)
+
+    // Plans from before this rule may break it. They're never edited, so it doesn't look at them.
+    agreeing = plans.all_changes(before.plans, (_, _, now) => do_directions_agree(now, viewer))
+    tx.guard_rule("a new study's topology costs the same in both directions", agreeing)
 
     count = studies.count_under(tx.user_id)
     tx.guard_rule(

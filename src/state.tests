@@ -4,7 +4,8 @@ import ./examples { group, plan_of }
 
 // Returns the name or message of the first rule that `campus` would break by this edit, starting
 // from a State in which North has three studies, whose ids are their statuses.
-fn broken_rule(campus: Str, make_edit: fn(edit State)) -> Text? {
+// `prepare` changes that State first, with no rules.
+fn broken_rule_after(campus: Str, prepare: fn(edit State), make_edit: fn(edit State)) -> Text? {
   var before = State {}
   for status in Status.all {
     add_study(edit before, "north", status.name)
@@ -12,10 +13,15 @@ fn broken_rule(campus: Str, make_edit: fn(edit State)) -> Text? {
   }
 
   set_ranking(edit before, "done", ["a", "b"])
+  prepare(edit before)
   var after = copy before, tx = saved_state.fake_tx(campus, Moment.epoch())
   make_edit(edit after)
   saved_state.run_rules(before, after, edit tx)
   tx.broken_rule.map(rule => "{rule.text()}")
+}
+
+fn broken_rule(campus: Str, make_edit: fn(edit State)) -> Text? {
+  broken_rule_after(campus, _ => {}, make_edit)
 }
 
 fn new_study() -> Study { Study { title: "Core", created_at: Moment.epoch() } }
@@ -130,6 +136,33 @@ test "a ranking has each of its plan's candidates once, and no others" {
   expect broken_by_ranking([]) == rule and broken_by_ranking(["a"]) == rule
   expect broken_by_ranking(["a", "a"]) == rule and broken_by_ranking(["a", "b", "b"]) == rule
   expect broken_by_ranking(["a", "c"]) == rule and broken_by_ranking(["a", "b", "c"]) == rule
+}
+
+// Adds North's study "two-way", in which 1 to 2 costs 2.
+fn add_two_way(edit state: State, cost_back: plan.LinkCost) {
+  add_study(edit state, "north", "two-way")
+  wanted = plan_of([(1, 2, 2), (2, 1, cost_back)], [1], [2], new_plan().candidates)
+  state.plans.put(("north", "two-way"), Private("north", wanted))
+}
+
+test "a new study's topology costs the same in both directions" {
+  expect broken_rule("north", state => add_two_way(edit state, 2)) is none
+  expect broken_rule("north", state => add_two_way(edit state, each(1, 100)))
+    == "a new study's topology costs the same in both directions"
+}
+
+test "an earlier study that disagrees may finish or go, and doesn't stop another" {
+  step = each(0..4)
+  expect broken_rule_after(
+    "north",
+    state => add_two_way(edit state, 100),
+    state => match step {
+      0 => move_to(edit state, "two-way", :done)
+      1 => move_to(edit state, "two-way", :failed)
+      2 => remove_study(edit state, "two-way")
+      else => add_study(edit state, "north", "new")
+    },
+  ) is none
 }
 
 test "a campus has at most 500 studies" {

@@ -259,6 +259,41 @@ test "an upload or a rerun whose two directions disagree is refused, and nothing
   })
 }
 
+// Expects the list, and each study's own reply, to be as it was accepted but for its status.
+fn expect_done_as_accepted(client: TestClient, newest_first: [Reply]) {
+  listed = client.get("/studies")
+  expect listed.int_at("studies.size") == newest_first.size
+  for i, accepted in newest_first {
+    expected = accepted.body.replace(`"status":"queued"`, `"status":"done"`)
+    expect listed.json_at("studies.{i}") == expected
+    expect client.get("/studies/{accepted.text_at("id")}").body == expected
+  }
+}
+
+test "a study keeps the title, creation time and rerun_of that it was accepted with"
+    with scenarios {
+  with_server(() => {
+    north = sign_up("north")
+    set_disk_fault(:slow(1s))  // So each is accepted, and is done, at a time of its own.
+    spring = send_links(north, base_links, "Spring")
+    first = finished(north, spring)
+    fall = send_form(north, "{first}/rerun", "Fall", [])
+    _ = finished(north, fall)
+    set_disk_fault(:ok)
+    expect spring.text_at("title") == "Spring" and not spring.contains("rerun_of")
+    expect fall.text_at("title") == "Fall" and fall.text_at("rerun_of") == spring.text_at("id")
+    expect spring.text_at("created_at") < fall.text_at("created_at")
+    expect_done_as_accepted(north, [fall, spring])
+
+    kill()
+    start([])
+    expect_done_as_accepted(north, [fall, spring])
+
+    expect north.delete(first).status() == 204
+    expect_done_as_accepted(north, [fall])
+  })
+}
+
 // These studies all have the same candidates, so no stored rule could tell their rankings apart.
 test "studies that run at the same time each get the ranking of their own files" with scenarios {
   with_server(() => {

@@ -67,6 +67,15 @@ fn may_follow(was: Private<Study>?, now: Private<Study>?, viewer: Viewer) -> Boo
   before.status is :queued or after.status == before.status
 }
 
+// These are how a team tells its studies apart.
+fn keeps_identity(was: Private<Study>?, now: Private<Study>?, viewer: Viewer) -> Bool {
+  after = viewer.peek(now else return true) else return false
+  before = viewer.peek(was else return true) else return false
+  after.title == before.title
+    and after.created_at == before.created_at
+    and after.rerun_of == before.rerun_of
+}
+
 fn State.is_ranked_if_done(self, key: (Text, Text), viewer: Viewer) -> Bool {
   study = viewer.peek(@studies.get(key) else return true) else return false
   (study.status is :done) == @rankings.has(key)
@@ -112,6 +121,10 @@ pub State is saved_state.Stored {
     forward = studies.all_changes(before.studies, (_, was, now) => may_follow(was, now, viewer))
     kept_forward = tx.keeps_rule("a study begins as queued, and finishes once", forward)
     proved require kept_forward
+
+    same = studies.all_changes(before.studies, (_, was, now) => keeps_identity(was, now, viewer))
+    kept_same = tx.keeps_rule("a study's title, creation time and rerun_of never change", same)
+    proved require kept_same
 
     ranked = studies.all_changes(
       before.studies,

@@ -115,6 +115,32 @@ test "a study begins as queued, and finishes once" {
   }) == if now is :queued { none } else { some("{rule}") }
 }
 
+test "a study's title, creation time and rerun_of never change" {
+  rule = "a study's title, creation time and rerun_of never change"
+  status = each(Status.all)
+  id = each("queued", status.name)  // It either takes that status in this change, or has it.
+  original = Study { ..new_study(), status }
+  rerun = Study { ..original, rerun_of: "spring" }
+  for (was, now) in [
+    (original, Study { ..original, title: "Edge" }),
+    (original, Study { ..original, created_at: Moment.epoch() + 1ms }),
+    (original, rerun),
+    (rerun, original),
+    (rerun, Study { ..rerun, rerun_of: "fall" }),
+    (rerun, rerun),
+  ] {
+    earlier = Study { ..was, status: if id == "queued" { :queued } else { status } }
+    expect broken_rule_after(
+      "north",
+      state => state.studies.put(("north", id), Private("north", earlier)),
+      state => {
+        move_to(edit state, id, status)
+        state.studies.put(("north", id), Private("north", now))
+      },
+    ) == if was == now { none } else { some("{rule}") }
+  }
+}
+
 test "a study has a ranking exactly when it's done" {
   rule = "a study has a ranking exactly when it's done"
   expect broken_rule("north", state => set_status(edit state, "queued", :done)) == rule

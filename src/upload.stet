@@ -15,6 +15,8 @@ pub fn title(form: Form) -> Title? {
 
 // A rerun passes the `earlier` plan, which stands in for each file that the form leaves out.
 pub fn plan_in(form: Form, earlier: Plan? = none) -> Plan {
+  claim if succeeds { directions.nothing_is_undercut(result.topology.links) }
+
   check_parts(form)
   topology = read_file(form, "topology", input_files.topology) else copy earlier?.topology
   if topology is some(chosen) { check_directions(chosen.links) }
@@ -82,6 +84,8 @@ fn refusal_for(problem: plan.Problem) -> error.Error {
 
 // This isn't a rule of `Plan`, since plans that were saved before it still have to load.
 fn check_directions(links: [Link]) {
+  claim succeeds == directions.nothing_is_undercut(links)
+
   found = directions.disagreements(links)
   pair = found.first() else return
   in_all: error.Sentence = if found.size == 1 {

@@ -53,6 +53,7 @@ pub fn disagreements(links: [Link]) -> List<Disagreement> {
     }
   })
 
+  // A map has each key once, so no pair is counted twice, and sorting keeps that.
   prove found.all_distinct(pair => (pair.low, pair.high))
   spec unsorted = found
   found.sort_by(pair => (pair.low, pair.high))

@@ -1,7 +1,7 @@
 // Reads a study from an upload form, and checks that its files agree with each other.
 import error
 import multipart { Form }
-import ./directions
+import ./directions { Disagreement }
 import ./input_files
 import ./plan { Group, Link, Plan, max_members, max_pairs }
 import ./state { Title }
@@ -87,15 +87,10 @@ fn check_directions(links: [Link]) {
   claim succeeds == directions.nothing_is_undercut(links)
 
   found = directions.disagreements(links)
-  pair = found.first() else return
-  in_all: error.Sentence = if found.size == 1 {
-    "1 pair disagrees"
-  } else {
-    "{found.size} pairs disagree"
-  }
-
-  costs: error.Sentence = "{pair.low} to {pair.high} costs {pair.cost}, but {pair.high} to {pair.low} costs {pair.cost_back}"
-  fail refusal("topology", "{costs}, and {in_all} in all. {how_to_mend}")
+  Disagreement { low, high, cost, cost_back } = found.first() else return
+  costs: error.Sentence = "{low} to {high} costs {cost}, but {high} to {low} costs {cost_back}"
+  pairs: Literal = if found.size == 1 { "pair disagrees" } else { "pairs disagree" }
+  fail refusal("topology", "{costs}, and {found.size} {pairs} in all. {how_to_mend}")
 }
 
 const how_to_mend: Literal =

@@ -37,9 +37,9 @@
   receiver sets counts in each.
 - One line makes a two-way link. Of several links between two routers, the cheapest is used.
 - An upload or a rerun whose topology disagrees gets 400 `bad_request` with the field `topology`,
-  even if the rerun only keeps that topology. The message gives one pair, its cheapest cost each way,
-  how many pairs disagree and how to mend the file. That pair has the lowest router number, and then
-  the lowest other number. This refusal comes before any about the other three files.
+  even if the rerun only keeps that topology. The message gives one pair, its cheapest cost each
+  way, how many pairs disagree and how to mend the file. That pair has the lowest router number, and
+  then the lowest other number. This refusal comes before any about the other three files.
 - An upload is refused if it names a router that isn't in the topology, or a set that lacks sources
   or receivers, since that's most likely a typo. That includes the files that a rerun keeps, so a
   router that loses its last link stays in the topology as a line such as `9,,`.

@@ -5,7 +5,15 @@ goes. The team uploads its topology, sources, receivers and candidate placements
 study ranks the candidates by their worst *stretch*: a receiver's path cost through the RP, divided
 by its shortest-path cost. NOTES.md has the rules, and what was decided where the spec is silent.
 
+An anycast path runs from the source to the receiver's nearest member. **That leaves out the
+source's leg to its own nearest member,** so a set can score better here than under RFC 4610. With
+links 1-2 at 10 and 1-3 at 4, a source on 1 and a receiver on 2, the set {2, 3} has a stretch of 1.0
+here and 1.8 there.
+
 ## Running it
+
+**Run it on a trusted network.** Anyone who can reach the service can join and fill its memory,
+since sign-up is open and the quota counts studies of any size.
 
     stet build && tmp/main
 
@@ -62,6 +70,12 @@ to 100 bytes.
 | `receivers` | `set,router` | A router that receives that set's traffic | 100,000 |
 | `candidates` | `candidate,router` | A placement. Lines that share a name make an anycast set | 2,000 |
 
+**Costs that differ by direction can't be studied.** A link may be listed once, or once each way. If
+the cheapest line from one router to another differs from the cheapest line back, as with `1,2,2`
+and `2,1,100`, the upload or rerun gets 400. Make the two costs equal, or write parallel links with
+their routers in the same order. A study that was accepted before this rule keeps its results, which
+use the cheaper cost both ways, but rerunning it takes a mended topology.
+
 A study may have 10,000 routers, 100,000 source and receiver pairs, 100 members in an anycast set
 and a form of 16 MiB. The largest takes 12 to 20 seconds. A campus may keep 500 studies.
 
@@ -88,12 +102,21 @@ and a form of 16 MiB. The largest takes 12 to 20 seconds. A campus may keep 500 
 These proofs trust the claims of Stet's graph library, and say nothing of time or memory. They stop
 before the results are saved, or laid out as CSV.
 
+**Proved of a topology's directions,** once its file has been read:
+- The search for routers that disagree finds every such pair once and no others, lowest first, with
+  the cheapest cost each way. It finds none exactly when no line, used backward, is cheaper than all
+  the lines that the file gives for that direction.
+- Reading an upload's or a rerun's form never gives a plan that has such a pair, even if the rerun
+  keeps its topology. The refusal's status and words are only tested.
+
 **Proved of every route and job,** and also checked at each change:
 - A campus changes only its own rows.
 - A study always has its plan, and its plan and ranking go when it does. Its job may stay in the
   queue for a while. A plan or a ranking is never edited.
 - A study begins as `queued`, and once it's `done` or `failed` it stays so. It has a ranking exactly
   when it's `done`.
+- A stored study's title, creation time and `rerun_of` never change. That the replies show them as
+  they were accepted is only tested.
 
 These trust the store. Adding a study and saving its result first test that the rows they find obey
 these rules, and panic if not. That a valid request is accepted is only tested, and so is that a
@@ -110,8 +133,8 @@ of deleted studies.
   how long they take isn't checked.
 
 **Checked at run time:** a saved ranking names each of its plan's candidates once and no others, no
-router is listed twice in a set, a campus keeps at most 500 studies, and a stored plan is still
-consistent when it's loaded.
+router is listed twice in a set, a campus keeps at most 500 studies, no plan is saved for a new
+study if its two directions disagree, and a stored plan is still consistent when it's loaded.
 
 **Only tested:**
 - Reading the files, their limits, and which files a rerun keeps.
@@ -119,5 +142,7 @@ consistent when it's loaded.
   including those with pairs cut off, and the two sheets are compared with each other.
 - That a worker saves the ranking of the study's own plan, and a download reads that study's.
 - That an accepted study finishes, even after a crash or a full disk.
+- That a study saved before disagreeing topologies were refused still opens, finishes and keeps its
+  downloads, on data that the earlier build wrote.
 - That campuses with backlogs take turns at the workers, and don't hold up another campus.
 - That a campus's many uploads or downloads don't hold up another's study.

@@ -8,18 +8,27 @@
 3. Candidates are ranked by worst stretch, then total cost, then name, and none is left out.
 4. A candidate that a receiver can't reach is ranked last, and no number is made up for it.
 5. No other campus can see or change our studies.
-6. A study that was accepted gets its ranking, even after a crash, and doesn't have to wait for
-   another campus's backlog, uploads or downloads.
+6. A study that was accepted gets its results, even after a crash, and doesn't have to wait for
+   another campus's backlog, uploads or downloads. So one whose outages would take much over a
+   minute isn't accepted.
 7. A ranking always belongs to the files that it was made from. A rerun never changes an earlier one.
 8. A study begins as queued, and finishes once. It has a ranking exactly when it's done, and that
-   ranking has each of its own candidates once.
+   ranking has each of its own candidates once. If it asked for outages, it has their results
+   exactly when it's done too.
 9. A stored plan names only routers of its topology, and each of its sets has sources and receivers.
 10. No new study is accepted with a topology whose two directions disagree. Two different routers
     disagree when there are lines each way between them, and the cheapest one way differs from the
     cheapest the other way.
 11. A study that was accepted before rule 10 is never lost or changed by it. It still opens, keeps
     its downloads, and gets its ranking if it's queued, with the cheaper cost used both ways.
-12. A study's title, creation time and `rerun_of` never change.
+12. A study's title, creation time, `rerun_of` and `outages` never change.
+13. A candidate's numbers under an outage are those that the rules of a ranking give on the network
+    that's left, for exactly the pairs that aren't lost. A pair is lost if its source's or
+    receiver's router is gone, or no path joins them.
+14. No outage is skipped, and no stretch or total is made up for one that breaks a candidate, which
+    it does by cutting off a pair that isn't lost.
+15. A candidate's worst stretch in resilience.csv is never below its worst stretch in ranking.csv.
+16. ranking.csv, and receivers.csv without `outage`, are the same whatever `outages` is.
 
 ## Other rules
 - The path through an anycast set runs from the source to the receiver's nearest member, and on to
@@ -44,6 +53,18 @@
   or receivers, since that's most likely a typo. That includes the files that a rerun keeps, so a
   router that loses its last link stays in the topology as a line such as `9,,`.
 - A form with a file or a field that isn't a study's is refused, and so is a file that's sent as text.
+- `outages` is `none`, `links` or `all`, in lower case and with no spaces. A bad value is refused
+  before the files are read, and a study that's too large for its outages after they've passed.
+- A line from a router to itself is no outage. A router with no links is one, under `all`.
+- A receiver on its source's own router is lost only if that router is gone. An outage that parts
+  it from every member breaks the candidate.
+- A pair that has no path even in the intact network is lost in every outage. So a candidate that's
+  `unreachable` in ranking.csv may have `reachable` lines in outages.csv.
+- Candidates that are `unreachable` keep their order from ranking.csv in resilience.csv.
+- An outage's name has to be written as outages.csv has it, so `link-01-2` gets 404. A blank
+  `?outage=` is the intact network.
+- With `none`, resilience.csv and outages.csv get 404 even while the study is queued. An unknown
+  candidate or outage gets 404 only once the study is done, and 409 until then.
 - An upload that repeats an `idempotency-key` adds nothing, and gets 409 `already_done`.
 - Studies are listed newest first. A rerun has `rerun_of`, and outlasts the study that it names.
 - One account is one campus, which its people share, and anyone may sign up. So a team with two

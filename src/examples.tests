@@ -1,5 +1,7 @@
-// Helpers that build small plans for the tests.
+// Helpers that build small plans for the tests, and compare their results with the model's.
+import ./model { Standing }
 import ./plan { Group, Link, LinkCost, Plan, Router, Topology }
+import ./ranking { Score }
 
 pub fn group(name: Str, routers: [Router]) -> Group { Group { name, routers: copy routers } }
 
@@ -19,4 +21,20 @@ pub fn plan_of(
   candidates: [Group] = [Group { name: "rp", routers: [1] }],
 ) -> Plan {
   Plan(topology_of(links), [group("tv", sources)], [group("tv", receivers)], copy candidates)
+}
+
+pub fn as_modeled(name: Str, score: Score) -> Standing {
+  match score {
+    :reachable(stretch, total_cost) => {
+      worst = F64(stretch.path_cost) / F64(stretch.shortest_cost)
+      Standing { is_cut_off: false, worst, total_cost, name, cut_off_pairs: 0 }
+    }
+    :unreachable(cut_off_pairs) => Standing {
+      is_cut_off: true,
+      worst: 0.0,
+      total_cost: 0,
+      name,
+      cut_off_pairs,
+    }
+  }
 }

@@ -37,15 +37,14 @@ pub data Row {
   shortest_cost: Int?,
 }
 
-pub fn rows(wanted: Plan, costs: Costs, candidate: Group) -> List<Row> {
+pub fn rows(wanted: Plan, costs: Costs, members: [Router]) -> List<Row> {
   var found = List<Row>()
   for sources in wanted.sources {
     receivers =
       wanted.receivers.filter(set => set.name == sources.name).flat_map(set => set.routers)
     for source in sources.routers {
       for receiver in receivers {
-        reached =
-          candidate.routers.filter_map(member => (try costs.get((receiver, member)), member))
+        reached = members.filter_map(member => (try costs.get((receiver, member)), member))
         member = reached.min().map(nearest => nearest.1)
         found.push(Row {
           set: sources.name,
@@ -81,7 +80,7 @@ pub data Standing { is_cut_off: Bool, worst: F64, total_cost: Int, name: Text, c
 pub fn standings(wanted: Plan) -> List<Standing> {
   costs = all_costs(wanted.topology)
   wanted.candidates
-    .map(candidate => standing(candidate.name, rows(wanted, costs, candidate)))
+    .map(candidate => standing(candidate.name, rows(wanted, costs, candidate.routers)))
     .sorted_by(it => (it.is_cut_off, it.worst, it.total_cost, it.name[..]))
 }
 
@@ -95,6 +94,65 @@ fn standing(name: Str, found: [Row]) -> Standing {
   for stretch in found.filter_map(row => row.stretch()) { worst = max(worst, stretch) }
   total_cost = found.filter_map(row => row.path_cost).sum()
   Standing { is_cut_off: false, worst, total_cost, name, cut_off_pairs }
+}
+
+// An outage's name, the routers that it removes, and the network that's left.
+pub data Failure { name: Text, gone: List<Router>, left: Topology }
+
+pub fn failures(topology: Topology, with_routers: Bool) -> List<Failure> {
+  routers = topology.routers.sorted()
+  var found = List<Failure>()
+  for low in routers {
+    for high in routers.filter(router => router > low) {
+      links = topology.links.filter(it => Set.of([it.from, it.to]) != Set.of([low, high]))
+      if links.size < topology.links.size {
+        found.push(Failure {
+          name: "link-{low}-{high}",
+          gone: [],
+          left: Topology { routers, links },
+        })
+      }
+    }
+  }
+
+  if not with_routers { return found }
+  for gone in routers {
+    left = Topology {
+      routers: routers.filter(router => router != gone),
+      links: topology.links.filter(it => not [it.from, it.to].has(gone)),
+    }
+
+    found.push(Failure { name: "router-{gone}", gone: [gone], left })
+  }
+
+  found
+}
+
+// A pair is lost exactly when its row has no shortest cost, since a router that's gone has none.
+pub fn Failure.rows(self, wanted: Plan, costs: Costs, candidate: Group) -> List<Row> {
+  rows(wanted, costs, candidate.routers.filter(member => not @gone.has(member)))
+}
+
+// `standing` is none if every pair is lost.
+pub data Ordeal { outage: Text, lost_pairs: Int, standing: Standing? }
+
+// Returns what each outage does to each candidate, by the candidate's name.
+pub fn ordeals(wanted: Plan, with_routers: Bool) -> Map<Text, List<Ordeal>> {
+  var found = Map.of(wanted.candidates, candidate => ("{candidate.name}", List<Ordeal>()))
+  for failure in failures(wanted.topology, with_routers) {
+    costs = all_costs(failure.left)
+    for candidate in wanted.candidates {
+      all = failure.rows(wanted, costs, candidate)
+      kept = all.filter(row => row.shortest_cost is not none)
+      found[candidate.name].push(Ordeal {
+        outage: failure.name,
+        lost_pairs: all.size - kept.size,
+        standing: if kept.is_empty() { none } else { standing(candidate.name, kept) },
+      })
+    }
+  }
+
+  found
 }
 
 // Returns each two routers that disagree, lowest first, with the cheapest cost each way.

@@ -67,7 +67,7 @@ fn entry_for(wanted: Plan, network: Network, pairs: [Pair], candidate: Group) ->
   proved require plan.is_inside(candidate, wanted.topology)
   claim result.name == candidate.name and is_entry_for(result, wanted, candidate)
 
-  routes = routing.routes_through(network, candidate, pairs)
+  routes = routing.routes_through(network, candidate.routers, pairs)
   score = score_of(routes)
   proof if score is :reachable(_, _) {
     no_cut_off_means_all_reach(wanted, candidate, pairs, routes)
@@ -133,7 +133,7 @@ spec fn is_score_of(score: Score, routes: [Route]) -> Bool {
   }
 }
 
-fn score_of(routes: [Route]) -> Score {
+pub fn score_of(routes: [Route]) -> Score {
   claim is_score_of(result, routes)
 
   var worst = routing.no_detour, total_cost = 0, cut_off_pairs = 0

@@ -1,5 +1,5 @@
-import ./examples { group, plan_of, topology_of }
-import ./model { Standing }
+import ./examples { as_modeled, group, plan_of, topology_of }
+import ./model
 
 fn summary(wanted: Plan) -> List<Text> {
   rank(wanted).map(entry => match entry.score {
@@ -41,26 +41,9 @@ test "a study whose receivers are all local has no detour and no cost" {
   expect summary(plan_of([(1, 2, 7)], [1], [1], [group("rp", [2])])) == ["rp 1.0000 0"]
 }
 
-fn as_modeled(entry: Entry) -> Standing {
-  name = entry.name
-  match entry.score {
-    :reachable(stretch, total_cost) => {
-      worst = F64(stretch.path_cost) / F64(stretch.shortest_cost)
-      Standing { is_cut_off: false, worst, total_cost, name, cut_off_pairs: 0 }
-    }
-    :unreachable(cut_off_pairs) => Standing {
-      is_cut_off: true,
-      worst: 0.0,
-      total_cost: 0,
-      name,
-      cut_off_pairs,
-    }
-  }
-}
-
 test "the ranking matches a slow model" {
   for seed in 0..2_000 {
     wanted = model.any_plan(u32(seed))
-    expect rank(wanted).map(as_modeled) == model.standings(wanted)
+    expect rank(wanted).map(entry => as_modeled(entry.name, entry.score)) == model.standings(wanted)
   }
 }

@@ -72,7 +72,7 @@ test "every row of both sheets matches a slow model" {
 
     costs = model.all_costs(wanted.topology)
     for candidate in wanted.candidates {
-      rows = model.rows(wanted, costs, candidate)
+      rows = model.rows(wanted, costs, candidate.routers)
       for row in rows { statuses.add(modeled_status(row)) }
       expect lines_of(receivers_sheet(wanted, candidate)) == rows.map(row => {
         labels = "{candidate.name},{row.set},{row.source},{row.receiver},{modeled_status(row)}"

@@ -63,10 +63,14 @@ spec fn has_each_once(pairs: [Pair], is_wanted: fn(Name, Router, Router) -> Bool
 }
 
 // Each source of a set is paired once with each receiver of that set, and with no other.
-pub spec fn are_pairs_of(pairs: [Pair], wanted: Plan) -> Bool {
-  are_measured(pairs, wanted.topology) and has_each_once(pairs, (set, source, receiver) => {
+pub spec fn has_each_pair(pairs: [Pair], wanted: Plan) -> Bool {
+  has_each_once(pairs, (set, source, receiver) => {
     is_listed(wanted.sources, set, source) and is_listed(wanted.receivers, set, receiver)
   })
+}
+
+pub spec fn are_pairs_of(pairs: [Pair], wanted: Plan) -> Bool {
+  are_measured(pairs, wanted.topology) and has_each_pair(pairs, wanted)
 }
 
 pub proof fn no_receiver_is_left_out(pairs: [Pair], wanted: Plan) {
@@ -81,16 +85,17 @@ pub proof fn no_receiver_is_left_out(pairs: [Pair], wanted: Plan) {
   }
 }
 
-// Returns the pairs in order of set, source and receiver.
+// Returns the pairs in order of set, source and receiver. The network may lack some of the plan's
+// links.
 pub fn pairs_of(network: Network, wanted: Plan) -> List<Pair> {
-  proved require network.topology == wanted.topology
+  proved require network.topology.routers == wanted.topology.routers
   claim never panics
-  claim are_pairs_of(result, wanted)
+  claim are_measured(result, network.topology) and has_each_pair(result, wanted)
 
   proof plan.every_plan_is_consistent(wanted)
   var pairs = List<Pair>()
   for index, sources in wanted.sources {
-    invariant are_measured(pairs, wanted.topology)
+    invariant are_measured(pairs, network.topology)
     invariant has_each_once(pairs, (set, source, receiver) => {
       is_listed(wanted.sources[..index], set, source) and is_listed(wanted.receivers, set, receiver)
     })
@@ -183,15 +188,15 @@ pub spec fn are_routes(routes: [Route], links: [Link], members: [Router], pairs:
 }
 
 // Returns one route for each pair, in the same order.
-pub fn routes_through(network: Network, candidate: Group, pairs: [Pair]) -> List<Route> {
-  proved require plan.is_inside(candidate, network.topology)
+pub fn routes_through(network: Network, members: [Router], pairs: [Pair]) -> List<Route> {
+  proved require every member in members { network.topology.routers.has(member) }
   proved require are_measured(pairs, network.topology)
   claim never panics
-  claim are_routes(result, network.topology.links, candidate.routers, pairs)
+  claim are_routes(result, network.topology.links, members, pairs)
 
-  members = candidate.routers.map(member => network.tree_from(member))
-  prove roots(members) == candidate.routers
-  pairs.map(pair => route(network.topology, members, pair))
+  trees = members.map(member => network.tree_from(member))
+  prove roots(trees) == members
+  pairs.map(pair => route(network.topology, trees, pair))
 }
 
 // Returns all of a plan's pairs, and the route that one of its candidates gives each.
@@ -203,7 +208,7 @@ pub fn pairs_and_routes(wanted: Plan, candidate: Group) -> (List<Pair>, List<Rou
 
   network = Network(wanted.topology)
   pairs = pairs_of(network, wanted)
-  routes = routes_through(network, candidate, pairs)
+  routes = routes_through(network, candidate.routers, pairs)
   (pairs, routes)
 }
 

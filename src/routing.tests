@@ -2,7 +2,7 @@ import ./examples { group, plan_of, topology_of }
 
 fn routes(wanted: Plan, members: [Router]) -> List<Route> {
   network = Network(wanted.topology)
-  routes_through(network, group("rp", members), pairs_of(network, wanted))
+  routes_through(network, members, pairs_of(network, wanted))
 }
 
 fn stretch(path_cost: Cost, shortest_cost: Cost) -> Stretch { Stretch { path_cost, shortest_cost } }

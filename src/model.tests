@@ -155,6 +155,37 @@ pub fn ordeals(wanted: Plan, with_routers: Bool) -> Map<Text, List<Ordeal>> {
   found
 }
 
+pub data Survivor {
+  name: Text,
+  is_cut_off: Bool = false,
+  breaks: Int = 0,
+  worst: F64 = 0.0,
+  worst_outage: Text = "",
+}
+
+// Returns the candidates, best first. The sort is stable, so ties keep the ranking's order.
+pub fn survivors(wanted: Plan, with_routers: Bool) -> List<Survivor> {
+  by_name = ordeals(wanted, with_routers)
+  standings(wanted)
+    .map(intact => survivor(intact, by_name[intact.name]))
+    .sorted_by(it => (it.is_cut_off, it.breaks, it.worst))
+}
+
+fn survivor(intact: Standing, found: [Ordeal]) -> Survivor {
+  if intact.is_cut_off { return Survivor { name: intact.name, is_cut_off: true } }
+
+  var stretches: List<(Text, F64)> = [("", intact.worst)]
+  for ordeal in found {
+    if ordeal.standing is some(it) and not it.is_cut_off {
+      stretches.push((ordeal.outage, it.worst))
+    }
+  }
+
+  (worst_outage, worst) = stretches.sorted_by(it => -it.1)[0]
+  breaks = found.count(ordeal => ordeal.standing?.is_cut_off == true)
+  Survivor { name: intact.name, breaks, worst, worst_outage }
+}
+
 // Returns each two routers that disagree, lowest first, with the cheapest cost each way.
 pub fn disagreements(topology: Topology) -> List<(Router, Router, Int, Int)> {
   var found = List<(Router, Router, Int, Int)>()

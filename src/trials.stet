@@ -8,6 +8,8 @@ import ./routing { Pair }
 // `scores` has one for each candidate, from the pairs that aren't lost. It's none if they all are.
 pub data Trial { outage: Outage, lost_pairs: Int, scores: List<Score>? }
 
+pub fn Trial.score_at(self, place: Size) -> Score? { @scores.map(scores => scores[place]) }
+
 // No placement could serve such a pair, so it counts against none.
 fn is_lost(pair: Pair, outage: Outage) -> Bool {
   outage.takes_router(pair.source)

@@ -4,8 +4,8 @@ import ./model
 // Returns the plan's one candidate's score under the outage, and how many pairs are lost.
 fn summary(wanted: Plan, outage: Outage) -> Text {
   trial = run(wanted, wanted.candidates, outage)
-  scores = trial.scores else return "loses all {trial.lost_pairs}"
-  match scores[0] {
+  score = trial.score_at(0) else return "loses all {trial.lost_pairs}"
+  match score {
     :reachable(worst, total_cost) => "{worst.rounded()} {total_cost}, loses {trial.lost_pairs}"
     :unreachable(cut_off_pairs) => "misses {cut_off_pairs}, loses {trial.lost_pairs}"
   }
@@ -48,7 +48,7 @@ test "every outage's scores match a slow model" {
       expect expected[candidate.name] == trials.map(trial => model.Ordeal {
         outage: trial.outage.label(),
         lost_pairs: trial.lost_pairs,
-        standing: trial.scores.map(scores => as_modeled(candidate.name, scores[at])),
+        standing: trial.score_at(at).map(score => as_modeled(candidate.name, score)),
       })
     }
   }

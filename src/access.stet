@@ -4,6 +4,7 @@ import error
 import server/http
 import server/private_rows { Private, Reader }
 import server/saved_state { Tx }
+import ./outages { Scope }
 import ./plan { Plan }
 import ./ranking { Entry }
 import ./state { State, Study }
@@ -62,8 +63,12 @@ fn Viewer.open<T: Copy + Owned>(self, stored: Private<T>) -> T {
   error.found(@peek(stored))
 }
 
-// A job reads only the plan that it was queued for. Returns none if the study has been deleted.
-pub fn plan_for_job(state: State, job: Run) -> Plan? {
-  stored = try state.plans.get((job.campus, job.study))
-  stored.read(private_rows.read_as(job.campus)) else panic("a row's owner is in its key")
+// A job reads only the plan and the outages that it was queued for. Returns none if the study has
+// been deleted.
+pub fn plan_for_job(state: State, job: Run) -> (Plan, Scope)? {
+  key = (job.campus, job.study)
+  reader = private_rows.read_as(job.campus)
+  wanted = (try state.plans.get(key)).read(reader) else panic("a row's owner is in its key")
+  study = (try state.studies.get(key)).read(reader) else panic("a row's owner is in its key")
+  (wanted, study.outages)
 }

@@ -5,8 +5,10 @@ import server/saved_state { Tx }
 import server/store
 import ./access { Viewer }
 import ./directions
+import ./outages { Scope }
 import ./plan { Plan }
 import ./ranking { Entry }
+import ./resilience { Survey }
 
 pub const max_studies = 500
 
@@ -21,16 +23,19 @@ pub data Study {
   created_at: Moment,
   rerun_of: Text? = none,
   status: Status = :queued,
+  outages: Scope = :no_outages,
 }
 
 // A row's key is its campus and its study's id. Only access.stet can look inside a `Private` row.
 pub type Rows<T: Copy + Owned> = store.Table<(Text, Text), Private<T>>
 
-// Plans and rankings are large, so they have tables of their own.
+// Plans and results are large, so they have tables of their own. A survey can be very large, so
+// it's frozen, and looking one up doesn't copy it.
 pub type State {
   pub studies: Rows<Study> = store.Table(),
   pub plans: Rows<Plan> = store.Table(),
   pub rankings: Rows<List<Entry>> = store.Table(),
+  pub surveys: Rows<Frozen<Survey>> = store.Table(),
 }
 
 pub State is store.Tables
@@ -40,10 +45,11 @@ pub const database = saved_state.Database<State>.new()
 // Deletes a removed campus's studies. The library calls it as that campus.
 pub fn State.remove_member(edit self, edit tx: Tx, _member_id: Str) {
   // A new table won't compile until it's listed here.
-  State { studies: _, plans: _, rankings: _ } = self
+  State { studies: _, plans: _, rankings: _, surveys: _ } = self
   _ = @studies.remove_range(:under(tx.user_id))
   _ = @plans.remove_range(:under(tx.user_id))
   _ = @rankings.remove_range(:under(tx.user_id))
+  _ = @surveys.remove_range(:under(tx.user_id))
 }
 
 // A row's key decides who can change it, and its owner decides who can read it.
@@ -57,7 +63,8 @@ fn is_never_edited<T: Copy + Owned + Equal>(rows: Rows<T>, before: Rows<T>) -> B
 }
 
 fn State.is_whole(self, key: (Text, Text)) -> Bool {
-  if @studies.has(key) { @plans.has(key) } else { not @plans.has(key) and not @rankings.has(key) }
+  if @studies.has(key) { return @plans.has(key) }
+  not @plans.has(key) and not @rankings.has(key) and not @surveys.has(key)
 }
 
 // A study begins as queued, and once it's done or has failed, it stays that way.
@@ -74,6 +81,7 @@ fn keeps_identity(was: Private<Study>?, now: Private<Study>?, viewer: Viewer) ->
   after.title == before.title
     and after.created_at == before.created_at
     and after.rerun_of == before.rerun_of
+    and after.outages == before.outages
 }
 
 fn State.is_ranked_if_done(self, key: (Text, Text), viewer: Viewer) -> Bool {
@@ -81,10 +89,24 @@ fn State.is_ranked_if_done(self, key: (Text, Text), viewer: Viewer) -> Bool {
   (study.status is :done) == @rankings.has(key)
 }
 
+fn State.is_surveyed_if_due(self, key: (Text, Text), viewer: Viewer) -> Bool {
+  study = viewer.peek(@studies.get(key) else return true) else return false
+  (study.status is :done and study.outages is not :no_outages) == @surveys.has(key)
+}
+
 fn State.ranks_own_candidates(self, key: (Text, Text), viewer: Viewer) -> Bool {
   entries = viewer.peek(@rankings.get(key) else return true) else return false
   wanted = viewer.peek(@plans.get(key) else return false) else return false
   entries.map(entry => entry.name).sorted() == wanted.candidates.map(group => group.name).sorted()
+}
+
+fn State.surveys_own_study(self, key: (Text, Text), viewer: Viewer) -> Bool {
+  survey = viewer.peek(@surveys.get(key) else return true) else return false
+  study = viewer.peek(@studies.get(key) else return false) else return false
+  wanted = viewer.peek(@plans.get(key) else return false) else return false
+  entries = viewer.peek(@rankings.get(key) else return false) else return false
+  survey.trials.map(trial => trial.outage) == outages.list(wanted.topology, study.outages)
+    and survey.standings.sorted_by(it => it.place).map(it => it.name) == entries.map(it => it.name)
 }
 
 fn do_directions_agree(stored: Private<Plan>?, viewer: Viewer) -> Bool {
@@ -99,22 +121,27 @@ pub State is saved_state.Stored {
   // This runs after every change, whichever route or job made it. If a rule is broken, nothing is
   // saved.
   fn rules(before: State, after: State, edit tx: Tx) {
-    State { studies, plans, rankings } = after  // A new table won't compile until it's listed here.
+    // A new table won't compile until it's listed here.
+    State { studies, plans, rankings, surveys } = after
 
     only_own = are_changes_own(studies, before.studies, tx.user_id)
       and are_changes_own(plans, before.plans, tx.user_id)
       and are_changes_own(rankings, before.rankings, tx.user_id)
+      and are_changes_own(surveys, before.surveys, tx.user_id)
     kept_only_own = tx.keeps_rule("a campus can change only its own studies", only_own)
     proved require kept_only_own
 
     whole = studies.all_changes(before.studies, (key, _, _) => after.is_whole(key))
       and plans.all_changes(before.plans, (key, _, _) => after.is_whole(key))
       and rankings.all_changes(before.rankings, (key, _, _) => after.is_whole(key))
+      and surveys.all_changes(before.surveys, (key, _, _) => after.is_whole(key))
     kept_whole = tx.keeps_rule("a study has a plan, and nothing of it is left when it goes", whole)
     proved require kept_whole
 
-    fixed = is_never_edited(plans, before.plans) and is_never_edited(rankings, before.rankings)
-    kept_fixed = tx.keeps_rule("a study's plan and ranking are never edited", fixed)
+    fixed = is_never_edited(plans, before.plans)
+      and is_never_edited(rankings, before.rankings)
+      and is_never_edited(surveys, before.surveys)
+    kept_fixed = tx.keeps_rule("a study's plan and results are never edited", fixed)
     proved require kept_fixed
 
     viewer = access.writer_for(tx)
@@ -123,7 +150,8 @@ pub State is saved_state.Stored {
     proved require kept_forward
 
     same = studies.all_changes(before.studies, (_, was, now) => keeps_identity(was, now, viewer))
-    kept_same = tx.keeps_rule("a study's title, creation time and rerun_of never change", same)
+    kept_same =
+      tx.keeps_rule("a study's title, creation time, rerun_of and outages never change", same)
     proved require kept_same
 
     ranked = studies.all_changes(
@@ -133,9 +161,20 @@ pub State is saved_state.Stored {
     kept_ranked = tx.keeps_rule("a study has a ranking exactly when it's done", ranked)
     proved require kept_ranked
 
+    surveyed = studies.all_changes(
+      before.studies,
+      (key, _, _) => after.is_surveyed_if_due(key, viewer),
+    ) and surveys.all_changes(before.surveys, (key, _, _) => after.is_surveyed_if_due(key, viewer))
+    kept_surveyed =
+      tx.keeps_rule("a study has a survey exactly when it's done, with outages", surveyed)
+    proved require kept_surveyed
+
     matching =
       rankings.all_changes(before.rankings, (key, _, _) => after.ranks_own_candidates(key, viewer))
     tx.guard_rule("a ranking has each of its plan's candidates once, and no others", matching)
+
+    full = surveys.all_changes(before.surveys, (key, _, _) => after.surveys_own_study(key, viewer))
+    tx.guard_rule("a survey has each of its study's outages and candidates once", full)
 
     // Plans from before this rule may break it. They're never edited, so it doesn't look at them.
     agreeing = plans.all_changes(before.plans, (_, _, now) => do_directions_agree(now, viewer))

@@ -61,6 +61,7 @@ fn remove_study(edit state: State, id: Str) {
   state.studies.remove(("north", id))
   state.plans.remove(("north", id))
   state.rankings.remove(("north", id))
+  state.surveys.remove(("north", id))
 }
 
 const only_own = "a campus can change only its own studies"
@@ -96,8 +97,8 @@ test "a study has a plan, and nothing of it is left when it goes" {
   expect broken_rule("north", state => state.plans.remove(("north", "done"))) == rule
 }
 
-test "a study's plan and ranking are never edited" {
-  rule = "a study's plan and ranking are never edited"
+test "a study's plan and results are never edited" {
+  rule = "a study's plan and results are never edited"
   other = Private("north", new_plan(receiver: 3))
   expect broken_rule("north", state => state.plans.put(("north", "done"), other)) == rule
   expect broken_rule("north", state => set_ranking(edit state, "done", ["b", "a"])) == rule
@@ -115,8 +116,8 @@ test "a study begins as queued, and finishes once" {
   }) == if now is :queued { none } else { some("{rule}") }
 }
 
-test "a study's title, creation time and rerun_of never change" {
-  rule = "a study's title, creation time and rerun_of never change"
+test "a study's title, creation time, rerun_of and outages never change" {
+  rule = "a study's title, creation time, rerun_of and outages never change"
   status = each(Status.all)
   id = each("queued", status.name)  // It either takes that status in this change, or has it.
   original = Study { ..new_study(), status }
@@ -124,6 +125,7 @@ test "a study's title, creation time and rerun_of never change" {
   for (was, now) in [
     (original, Study { ..original, title: "Edge" }),
     (original, Study { ..original, created_at: Moment.epoch() + 1ms }),
+    (original, Study { ..original, outages: :links }),
     (original, rerun),
     (rerun, original),
     (rerun, Study { ..rerun, rerun_of: "fall" }),
@@ -162,6 +164,77 @@ test "a ranking has each of its plan's candidates once, and no others" {
   expect broken_by_ranking([]) == rule and broken_by_ranking(["a"]) == rule
   expect broken_by_ranking(["a", "a"]) == rule and broken_by_ranking(["a", "b", "b"]) == rule
   expect broken_by_ranking(["a", "c"]) == rule and broken_by_ranking(["a", "b", "c"]) == rule
+}
+
+fn new_survey(scope: Scope = :links_and_routers, names: [Str] = ["a", "b"]) -> Survey {
+  resilience.survey(new_plan(), ranking_of(names), scope)
+}
+
+// Gives North's study "tried", which asks for all outages, this status and survey.
+fn set_tried(edit state: State, status: Status, survey: Survey?, owner: Str = "north") {
+  key = ("north", "tried")
+  add_study(edit state, "north", "tried")
+  move_to(edit state, "tried", status)
+  state.studies.put(key, Private("north", Study {
+    ..new_study(),
+    status,
+    outages: :links_and_routers,
+  }))
+
+  state.surveys.remove(key)
+  if survey is some(found) { state.surveys.put(key, Private(owner, Frozen.of(found))) }
+}
+
+fn broken_by_finishing(status: Status, survey: Survey?, owner: Str = "north") -> Text? {
+  broken_rule_after(
+    "north",
+    state => set_tried(edit state, :queued, none),
+    state => set_tried(edit state, status, survey, owner),
+  )
+}
+
+fn broken_once_surveyed(campus: Str, make_edit: fn(edit State)) -> Text? {
+  broken_rule_after(campus, state => set_tried(edit state, :done, new_survey()), make_edit)
+}
+
+test "a study has a survey exactly when it's done, with outages" {
+  rule = "a study has a survey exactly when it's done, with outages"
+  expect broken_by_finishing(:done, new_survey()) is none
+  expect broken_by_finishing(:failed, none) is none
+  expect broken_by_finishing(:done, none) == rule
+  expect broken_by_finishing(each(Status.queued, Status.failed), new_survey()) == rule
+  expect broken_once_surveyed("north", state => state.surveys.remove(("north", "tried"))) == rule
+
+  unasked = Private("north", Frozen.of(new_survey(:no_outages)))
+  expect broken_rule("north", state => state.surveys.put(("north", "done"), unasked)) == rule
+}
+
+test "a survey is its campus's own, is never edited, and goes with its study" {
+  key = ("north", "tried")
+  expect broken_by_finishing(:done, new_survey(), owner: "south") == only_own
+  expect broken_once_surveyed("south", state => state.surveys.remove(key)) == only_own
+  expect broken_once_surveyed("north", state => set_tried(edit state, :done, new_survey(:links)))
+    == "a study's plan and results are never edited"
+  expect broken_once_surveyed("north", state => remove_study(edit state, "tried")) is none
+  expect broken_once_surveyed("north", state => {
+    state.studies.remove(key)
+    state.plans.remove(key)
+    state.rankings.remove(key)
+  }) == "a study has a plan, and nothing of it is left when it goes"
+}
+
+test "a survey has each of its study's outages and candidates once" {
+  whole = new_survey()
+  for survey in [
+    new_survey(:links),
+    new_survey(names: ["a"]),
+    new_survey(names: ["b", "a"]),
+    Survey { ..whole, trials: copy whole.trials[1..] },
+    Survey { ..whole, trials: whole.trials.reversed() },
+  ] {
+    expect broken_by_finishing(:done, survey)
+      == "a survey has each of its study's outages and candidates once"
+  }
 }
 
 // Adds North's study "two-way", in which 1 to 2 costs 2.
@@ -203,10 +276,12 @@ test "a removed campus's studies are deleted, and nobody else's are" {
   for campus in ["north", "south"] {
     add_study(edit state, campus, "0")
     state.rankings.put((campus, "0"), Private(campus, ranking_of(["a", "b"])))
+    state.surveys.put((campus, "0"), Private(campus, Frozen.of(new_survey())))
   }
 
   state.remove_member(edit tx, "north")
   expect state.studies.size() == 1 and state.studies.has(("south", "0"))
   expect state.plans.size() == 1 and state.plans.has(("south", "0"))
   expect state.rankings.size() == 1 and state.rankings.has(("south", "0"))
+  expect state.surveys.size() == 1 and state.surveys.has(("south", "0"))
 }

@@ -80,7 +80,7 @@ inline fn add(edit state: State, edit tx: Tx, study: Study, wanted: Plan) -> Res
   viewer = access.writer_for(tx)
   id = tx.new_id()
   key = viewer.key(id)
-  if state.rankings.has(key) { panic("a new id has no ranking") }
+  if state.rankings.has(key) or state.surveys.has(key) { panic("a new id has no results") }
 
   state.studies.insert(key, Private(tx.user_id, study))
   state.plans.insert(key, Private(tx.user_id, wanted))
@@ -97,6 +97,7 @@ fn delete(caller: SignedIn<Text>, request: Request, id: Str) -> Response {
     state.studies.remove(key)
     state.plans.remove(key)
     state.rankings.remove(key)
+    state.surveys.remove(key)
     http.empty(204)
   })
 }

@@ -9,7 +9,10 @@ import server/jobs
 import server/private_rows { Private }
 import server/saved_state { Tx }
 import ./access
+import ./outages { Scope }
+import ./plan { Plan }
 import ./ranking { Entry }
+import ./resilience { Survey }
 import ./state { database, max_studies, State }
 
 // Other modules can't build one, so only `queue` can say which campus a job reads for.
@@ -68,23 +71,32 @@ pub fn start(edit router: http.Router<Text>) {
   )
 }
 
-type Outcome = ranked(List<Entry>) | failed | deleted
+// There's no survey if the study asked for no outages.
+data Results { entries: List<Entry>, survey: Frozen<Survey>? = none }
+
+type Outcome = ranked(Results) | failed | deleted
 
 fn work_on(job: Run) -> Outcome {
-  wanted = access.plan_for_job(database.state(), job) else return :deleted
-  attempt(() => ranking.rank(wanted))
+  (wanted, scope) = access.plan_for_job(database.state(), job) else return :deleted
+  attempt(() => results_of(wanted, scope))
+}
+
+fn results_of(wanted: Plan, scope: Scope) -> Results {
+  entries = ranking.rank(wanted)
+  if scope is :no_outages { return Results { entries } }
+  Results { entries, survey: Frozen.of(resilience.survey(wanted, entries, scope)) }
 }
 
 // Fails if another try might go better, and the queue then makes one.
-fn attempt(rank: pure fn() -> List<Entry>) -> Outcome {
-  entries = tasks.isolated(study_limits, () => cores.compute(rank)) catch tasks.StopReport(report) {
+fn attempt(rank: pure fn() -> Results) -> Outcome {
+  results = tasks.isolated(study_limits, () => cores.compute(rank)) catch tasks.StopReport(report) {
     match report.reason {
       :panic | :cpu => return :failed
       :memory | :canceled | :shutdown => fail error.unavailable("the study was stopped")
     }
   }
 
-  :ranked(entries else fail error.unavailable("the server is too busy for a study"))
+  :ranked(results else fail error.unavailable("the server is too busy for a study"))
 }
 
 fn save(edit state: State, tx: Tx, id: Str, outcome: Outcome) {
@@ -94,14 +106,18 @@ fn save(edit state: State, tx: Tx, id: Str, outcome: Outcome) {
 
   var study = viewer.study(state, id)
   if study.status is not :queued { return }  // The first result stands.
-  if not state.plans.has(key) or state.rankings.has(key) {
-    panic("a queued study has a plan and no ranking")
+  if not state.plans.has(key) or state.rankings.has(key) or state.surveys.has(key) {
+    panic("a queued study has a plan and no results")
   }
 
   match outcome {
-    :ranked(entries) => {
+    :ranked(results) => {
       study.status = :done
-      state.rankings.insert(key, Private(tx.user_id, entries))
+      state.rankings.insert(key, Private(tx.user_id, results.entries))
+      if study.outages is not :no_outages {
+        survey = results.survey else panic("a study that asked for outages was surveyed")
+        state.surveys.insert(key, Private(tx.user_id, survey))
+      }
     }
     :failed => study.status = :failed
     :deleted => panic("a deleted study doesn't come back")

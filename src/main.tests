@@ -21,10 +21,17 @@ fn log_in(name: Str) -> TestClient {
 }
 
 // Sends a form, with a fixed boundary so that a retry has the same bytes.
-fn send_form(client: TestClient, path: Str, title: Str?, files: [(Str, Str)]) -> Reply {
+fn send_form(
+  client: TestClient,
+  path: Str,
+  title: Str?,
+  files: [(Str, Str)],
+  outages: Str? = none,
+) -> Reply {
   part = "--part\r\nContent-Disposition: form-data; name="
   var body = ""
   if title is some(text) { body.add("{part}\"title\"\r\n\r\n{text}\r\n") }
+  if outages is some(word) { body.add("{part}\"outages\"\r\n\r\n{word}\r\n") }
   for (name, text) in files {
     body.add("{part}\"{name}\"; filename=\"a.csv\"\r\n\r\n{text}\r\n")
   }
@@ -321,7 +328,7 @@ test "studies that run at the same time each get the ranking of their own files"
 }
 
 fn count_stored_rows() -> Int {
-  ["studies", "plans", "rankings"].sum(name => stored_rows(name).size)
+  ["studies", "plans", "rankings", "surveys"].sum(name => stored_rows(name).size)
 }
 
 test "a deleted study leaves nothing, and its rerun stays" with scenarios {
@@ -475,6 +482,82 @@ test "a campus can't pile up jobs by adding studies and deleting them" with scen
     set_disk_fault(:ok)
     expect becomes_true(1m, () => count_jobs() == 0)
     _ = finished(north, add_study(north))
+  })
+}
+
+// Routers 1 to 4 make a ring, and 5 hangs off 3.
+fn add_ring(
+  client: TestClient,
+  outages: Str?,
+  more_links: Str = "",
+  more_candidates: Str = "",
+) -> Reply {
+  send_form(
+    client,
+    "/studies",
+    "Ring",
+    [
+      ("topology", "from,to,cost\n1,2,1\n2,3,1\n1,4,2\n3,4,2\n3,5,1\n{more_links}"),
+      ("sources", "set,router\ntv,1\n"),
+      ("receivers", "set,router\ntv,3\ntv,5\n"),
+      ("candidates", "candidate,router\ncore,2\nedge,4\npair,2\npair,4\n{more_candidates}"),
+    ],
+    outages,
+  )
+}
+
+test "every reply shows a study's outages, which don't change its first two downloads"
+    with scenarios {
+  with_server(() => {
+    north = sign_up("north")
+    cases: List<(Str?, Str)> = [
+      (none, "none"),
+      ("", "none"),
+      ("none", "none"),
+      ("links", "links"),
+      ("all", "all"),
+    ]
+    for (sent, shown) in cases {
+      accepted = add_ring(north, sent)
+      path = finished(north, accepted)
+      expect accepted.text_at("outages") == shown and north.get(path).text_at("outages") == shown
+      expect north.get("/studies").text_at("studies.0.outages") == shown
+      expect sheet(north, "{path}/ranking.csv")[1..] == [
+        "1,core,reachable,1.0000,5,0", "2,pair,reachable,1.0000,5,0", "3,edge,reachable,2.0000,9,0",
+      ]
+      expect sheet(north, "{path}/receivers.csv")[1..]
+        == ["core,tv,1,3,routed,2,2,2,1.0000", "core,tv,1,5,routed,2,3,3,1.0000"]
+    }
+  })
+}
+
+test "a rerun keeps its outages, unless it names others" with scenarios {
+  with_server(() => {
+    north = sign_up("north")
+    path = "{finished(north, add_ring(north, "all"))}/rerun"
+    expect send_form(north, path, "Fall", []).text_at("outages") == "all"
+    expect send_form(north, path, none, [], "").text_at("outages") == "all"
+    expect send_form(north, path, none, [], "none").text_at("outages") == "none"
+  })
+}
+
+test "outages that are unknown or too many are refused, and nothing is saved" with scenarios {
+  with_server(() => {
+    north = sign_up("north")
+    path = "{finished(north, add_ring(north, "all"))}/rerun"
+    links = List.filled_by(9_000, i => "{i + 1},{i + 2},1\n").join("")
+    many = List.filled_by(5, i => "rp,{i + 1}\n").join("")
+    for refused in [
+      add_ring(north, "routers"),
+      send_form(north, path, none, [], "routers"),
+      send_form(north, path, none, [("outages", "all")]),
+      add_ring(north, "links", links, many),
+      send_form(north, path, none, [("topology", "from,to,cost\n{links}")]),
+    ] {
+      expect refused.status() == 400 and refused.text_at("field") == "outages"
+    }
+
+    expect count_stored_rows() == 4 and count_jobs() == 0
   })
 }
 

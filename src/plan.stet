@@ -11,6 +11,9 @@ pub const max_candidate_lines = 2_000
 pub const max_members = 100    // of one anycast set
 pub const max_pairs = 100_000  // of a source and one of its receivers
 
+// This keeps a study with outages to about a minute. `upload.outage_work` counts the steps.
+pub const max_outage_work = 2_000_000_000
+
 // A router's number, as the team gave it.
 pub type Router = u32
 

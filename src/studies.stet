@@ -29,6 +29,7 @@ data StudyResponse is Json {
   created_at: Moment,
   rerun_of: Text?,
   status: Text,
+  outages: Text,
 }
 
 data StudiesResponse is Json { studies: List<StudyResponse> }
@@ -40,6 +41,7 @@ fn describe(id: Str, study: Study) -> StudyResponse {
     created_at: study.created_at,
     rerun_of: study.rerun_of,
     status: study.status.name,
+    outages: study.outages.word,
   }
 }
 
@@ -58,20 +60,26 @@ fn show(caller: SignedIn<Text>, request: Request, id: Str) -> StudyResponse {
 
 fn create(caller: SignedIn<Text>, request: Request, form: multipart.Form) -> Response {
   title = error.check_field("title", upload.title(form), "is needed")
-  wanted = turns.compute(caller, request, :upload, () => upload.plan_in(form))
+  outages = upload.scope(form) else :no_outages
+  wanted = turns.compute(caller, request, :upload, () => upload.plan_in(form, outages))
   database.write(request, caller, (state, tx) => {
-    add(edit state, edit tx, Study { title, created_at: tx.now }, wanted)
+    add(edit state, edit tx, Study { title, created_at: tx.now, outages }, wanted)
   })
 }
 
 // A rerun is a new study, so the earlier ranking stays to compare it with.
 fn rerun(caller: SignedIn<Text>, request: Request, id: Str, form: multipart.Form) -> Response {
-  new_title = upload.title(form)
-  earlier_plan = database.read(request, state => access.viewer_for(caller).plan(state, id))
-  wanted = turns.compute(caller, request, :upload, () => upload.plan_in(form, earlier_plan))
+  (new_title, new_outages) = (upload.title(form), upload.scope(form))
+  (earlier_plan, outages) = database.read(request, state => {
+    viewer = access.viewer_for(caller)
+    (viewer.plan(state, id), new_outages else viewer.study(state, id).outages)
+  })
+
+  wanted =
+    turns.compute(caller, request, :upload, () => upload.plan_in(form, outages, earlier_plan))
   database.write(request, caller, (state, tx) => {
     earlier = access.writer_for(tx).study(state, id)  // This fails if it was deleted meanwhile.
-    study = Study { title: new_title else earlier.title, created_at: tx.now, rerun_of: id }
+    study = Study { title: new_title else earlier.title, created_at: tx.now, rerun_of: id, outages }
     add(edit state, edit tx, study, wanted)
   })
 }

@@ -3,7 +3,8 @@ import error
 import multipart { Form }
 import ./directions { Disagreement }
 import ./input_files
-import ./plan { Group, Link, Plan, max_members, max_pairs }
+import ./outages { Scope }
+import ./plan { Group, Link, Plan, max_members, max_outage_work, max_pairs }
 import ./state { Title }
 
 // Returns none if the form has no title, or a browser sent it blank.
@@ -13,8 +14,19 @@ pub fn title(form: Form) -> Title? {
   error.check_field("title", Title.of(sent), "must be at most 200 bytes")
 }
 
+// Returns none if the form has no `outages`, or a browser sent it blank.
+pub fn scope(form: Form) -> Scope? {
+  sent = try form.fields.get("outages")
+  if sent.is_blank() { return none }
+  error.check_field(
+    "outages",
+    Scope.all.first_where(it => it.word == sent),
+    "must be none, links or all",
+  )
+}
+
 // A rerun passes the `earlier` plan, which stands in for each file that the form leaves out.
-pub fn plan_in(form: Form, earlier: Plan? = none) -> Plan {
+pub fn plan_in(form: Form, asked: Scope, earlier: Plan? = none) -> Plan {
   claim if succeeds { directions.nothing_is_undercut(result.topology.links) }
 
   check_parts(form)
@@ -34,6 +46,7 @@ pub fn plan_in(form: Form, earlier: Plan? = none) -> Plan {
 
   check_pairs(wanted)
   check_candidates(wanted.candidates)
+  check_outages(wanted, asked)
   wanted
 }
 
@@ -49,7 +62,7 @@ fn check_parts(form: Form) {
 
   for (name, _) in form.fields.all {
     if file_names.has(name) { fail refusal(name, "has to be sent as a file") }
-    if name != "title" { fail refusal(name, "isn't one of the form's fields") }
+    if name is not "title" | "outages" { fail refusal(name, "isn't one of the form's fields") }
   }
 }
 
@@ -96,12 +109,12 @@ fn check_directions(links: [Link]) {
 const how_to_mend: Literal =
   "Make the two costs equal, or write parallel links with their routers in the same order"
 
-fn check_pairs(wanted: Plan) {
-  var pairs = 0
-  for set in wanted.sources {
-    pairs += set.routers.size * wanted.receivers_of(set).routers.size
-  }
+fn count_pairs(wanted: Plan) -> Int {
+  wanted.sources.sum(set => set.routers.size * wanted.receivers_of(set).routers.size)
+}
 
+fn check_pairs(wanted: Plan) {
+  pairs = count_pairs(wanted)
   if pairs > max_pairs {
     fail refusal("receivers", "make {pairs} pairs with their sources, and the most is {max_pairs}")
   }
@@ -114,3 +127,28 @@ fn check_candidates(candidates: [Group]) {
     }
   }
 }
+
+// The steps that it takes to score the intact network and each outage, as README.md gives them.
+// Each builds a network, searches it from every source and member, and routes every pair past every
+// member. The weights were measured, so that a step takes up to about 30 ns in any shape of study.
+fn outage_work(wanted: Plan, asked: Scope) -> Int {
+  networks = outages.list(wanted.topology, asked).size + 1
+  size = wanted.topology.routers.size + wanted.topology.links.size
+  sources = wanted.sources.sum(set => set.routers.size)
+  members = wanted.candidates.sum(candidate => candidate.routers.size)
+  networks * (2 * size * (sources + members + 1) + count_pairs(wanted) * (members + 5))
+}
+
+fn check_outages(wanted: Plan, asked: Scope) {
+  if asked is :no_outages { return }
+  work = outage_work(wanted, asked)
+  if work > max_outage_work {
+    fail refusal(
+      "outages",
+      "would take {work} steps, and the most is {max_outage_work}. {how_to_shrink}",
+    )
+  }
+}
+
+const how_to_shrink: Literal =
+  "Ask for fewer outages, or send fewer sources, receivers or candidates"

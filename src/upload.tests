@@ -11,12 +11,15 @@ fn lines(name: Str, count: Size) -> Text { List.filled_by(count, i => "{name},{i
 // Returns why these lines are refused, in a topology of routers 1 to 400.
 fn problem(sources: Str = "tv,1", receivers: Str = "tv,2", candidates: Str = "rp,3") -> Text? {
   topology = List.filled_by(400, i => "{i + 1},,\n").join("")
-  _ = plan_in(form_of([
-    ("topology", "from,to,cost\n{topology}"),
-    ("sources", "set,router\n{sources}"),
-    ("receivers", "set,router\n{receivers}"),
-    ("candidates", "candidate,router\n{candidates}"),
-  ])) catch e {
+  _ = plan_in(
+    form_of([
+      ("topology", "from,to,cost\n{topology}"),
+      ("sources", "set,router\n{sources}"),
+      ("receivers", "set,router\n{receivers}"),
+      ("candidates", "candidate,router\n{candidates}"),
+    ]),
+    :no_outages,
+  ) catch e {
     return e.public_message()
   }
 
@@ -25,7 +28,7 @@ fn problem(sources: Str = "tv,1", receivers: Str = "tv,2", candidates: Str = "rp
 
 test "every file is needed" {
   expect problem() is none
-  expect plan_in(form_of([("topology", "from,to,cost\n1,2,3")])) fails e
+  expect plan_in(form_of([("topology", "from,to,cost\n1,2,3")]), :no_outages) fails e
     and e.public_message() == "sources: is needed"
 }
 
@@ -38,7 +41,7 @@ test "an upload that lacks one file is told which" {
   ]
 
   left_out = files[each(0..4)].0
-  expect plan_in(form_of(files.filter(file => file.0 != left_out))) fails e
+  expect plan_in(form_of(files.filter(file => file.0 != left_out)), :no_outages) fails e
     and e.public_message() == "{left_out}: is needed"
 }
 
@@ -68,23 +71,23 @@ test "a study may reach its limits, but not pass them" {
 
 test "a rerun replaces the files that it sends, and keeps the others" {
   earlier = plan_of([(1, 2, 1)], [1], [2], [group("rp", [3])])
-  expect plan_in(form_of([("receivers", "set,router\ntv,5")]), earlier)
+  expect plan_in(form_of([("receivers", "set,router\ntv,5")]), :no_outages, earlier)
     == plan_of([(1, 2, 1)], [1], [5], [group("rp", [3])])
-  expect plan_in(form_of([("sources", "set,router\ntv,5")]), earlier)
+  expect plan_in(form_of([("sources", "set,router\ntv,5")]), :no_outages, earlier)
     == plan_of([(1, 2, 1)], [5], [2], [group("rp", [3])])
-  expect plan_in(form_of([("candidates", "candidate,router\nnew,5")]), earlier)
+  expect plan_in(form_of([("candidates", "candidate,router\nnew,5")]), :no_outages, earlier)
     == plan_of([(1, 2, 1)], [1], [2], [group("new", [5])])
 }
 
 test "the files that a rerun keeps have to fit its new topology" {
   earlier = plan_of([(1, 2, 1)], [1], [2], [group("rp", [3])])
-  expect plan_in(form_of([("topology", "from,to,cost\n1,2,1")]), earlier) fails e
+  expect plan_in(form_of([("topology", "from,to,cost\n1,2,1")]), :no_outages, earlier) fails e
     and e.public_message().starts_with("candidates[rp]: router 3 isn't in the topology")
 }
 
 test "a misnamed file, or one that's sent as text, isn't ignored" {
   earlier = plan_of([(1, 2, 1)], [1], [2], [group("rp", [3])])
-  expect plan_in(form_of([("topolgy", "from,to,cost\n1,2,1")]), earlier) fails e
+  expect plan_in(form_of([("topolgy", "from,to,cost\n1,2,1")]), :no_outages, earlier) fails e
     and e.public_message() == "topolgy: isn't one of a study's files"
 
   for (name, reason) in [
@@ -92,8 +95,11 @@ test "a misnamed file, or one that's sent as text, isn't ignored" {
     ("links", "isn't one of the form's fields"),
   ] {
     sent = multipart.encode([:field(name, "links.csv")])
-    expect plan_in(multipart.read_with_files(sent.content_type, sent.body), earlier) fails refused
-      and refused.public_message() == "{name}: {reason}"
+    expect plan_in(
+      multipart.read_with_files(sent.content_type, sent.body),
+      :no_outages,
+      earlier,
+    ) fails refused and refused.public_message() == "{name}: {reason}"
   }
 }
 
@@ -101,14 +107,64 @@ test "a misnamed file, or one that's sent as text, isn't ignored" {
 test "a rerun is refused if it keeps a topology that disagrees, but not if it mends it" {
   earlier = plan_of([(1, 2, 2), (2, 1, 100)], [1], [2])
   files: List<(Str, Str)> = [("receivers", "set,router\ntv,5")]
-  expect plan_in(form_of(files[..each(0, 1)]), earlier) fails e
+  expect plan_in(form_of(files[..each(0, 1)]), :no_outages, earlier) fails e
     and e.public_message().starts_with("topology: 1 to 2 costs 2, but 2 to 1 costs 100, and 1 pair")
 
-  mended = plan_in(form_of([("topology", "from,to,cost\n1,2,2\n2,1,2")]), earlier)
+  mended = plan_in(form_of([("topology", "from,to,cost\n1,2,2\n2,1,2")]), :no_outages, earlier)
   expect mended.topology.links.map(link => link.cost) == [2, 2]
 }
 
 test "a topology that disagrees is refused before the other files are read" {
-  expect plan_in(form_of([("topology", "from,to,cost\n1,2,2\n2,1,3"), ("sources", "")])) fails e
-    and error.field_of(e) == "topology"
+  expect plan_in(
+    form_of([("topology", "from,to,cost\n1,2,2\n2,1,3"), ("sources", "")]),
+    :no_outages,
+  ) fails e and error.field_of(e) == "topology"
+}
+
+fn scope_in(sent: Str) -> Scope? {
+  form = multipart.encode([:field("outages", sent)])
+  scope(multipart.read_with_files(form.content_type, form.body))
+}
+
+test "outages is none, links or all, unless it's left out or blank" {
+  expect scope_in("none") == :no_outages and scope_in("links") == :links
+  expect scope_in("all") == :links_and_routers
+  expect scope_in(each("", " ")) is none and scope(form_of([])) is none
+  expect scope_in(each("routers", "All", " all", "no_outages", "links,all")) fails e
+    and e.public_message() == "outages: must be none, links or all"
+}
+
+// A chain of 1,000 routers with one source, and `members` candidates.
+fn chain(receivers: Size, members: Size) -> Plan {
+  routers = List.filled_by(1_000, i => u32(i))
+  links = routers[1..].map(router => Link { from: router - 1, to: router, cost: 1 })
+  Plan(
+    plan.Topology { routers, links },
+    [group("tv", [0])],
+    [group("tv", routers[..receivers])],
+    routers[..members].map(router => group("rp{router}", [router])),
+  )
+}
+
+test "the work of a study's outages is counted as README.md says" {
+  links: List<(plan.Router, plan.Router, plan.LinkCost)> = [
+    (1, 2, 1),
+    (2, 1, 1),
+    (2, 3, 1),
+    (4, 4, 1),
+  ]
+  wanted = plan_of(links, [1, 2], [1, 2, 3], [group("a", [1]), group("b", [1, 2, 3, 4])])
+  each_network = 2 * (9 + 4) * (2 + 5 + 1) + 6 * (5 + 5)
+  expect outage_work(wanted, :links) == (2 + 1) * each_network
+  expect outage_work(wanted, :links_and_routers) == (2 + 9 + 1) * each_network
+}
+
+test "a study's outages may reach their limit, but not pass it" {
+  _ = plan_in(form_of([]), :links, chain(202, 474))
+  expect plan_in(form_of([]), :links, chain(203, 474)) fails e
+    and e.public_message()
+      == "outages: would take 2000285000 steps, and the most is 2000000000. "
+        + "Ask for fewer outages, or send fewer sources, receivers or candidates"
+
+  _ = plan_in(form_of([]), :no_outages, chain(1_000, 1_000))
 }

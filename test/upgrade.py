@@ -12,9 +12,10 @@ import shutil
 from helpers import call, refusal_of, start, upload, wait_for
 
 FIRST, RERUN = "06647a55cfe2b8ee8ebe5be5c9006e5b", "06647a55cffa281f73fe284996c8a515"
+DONE = {"title": "Core", "status": "done", "outages": "none"}
 STUDIES = [
-    {"id": RERUN, "title": "Core", "created_at": "2027-01-07T12:54:08.745Z", "rerun_of": FIRST, "status": "done"},
-    {"id": FIRST, "title": "Core", "created_at": "2027-01-07T12:54:08.739Z", "status": "done"},
+    {"id": RERUN, "created_at": "2027-01-07T12:54:08.745Z", "rerun_of": FIRST, **DONE},
+    {"id": FIRST, "created_at": "2027-01-07T12:54:08.739Z", **DONE},
 ]
 BASE = [("from", "to", "cost"), (1, 2, 2), (1, 3, 3), (1, 4, 2)]
 

@@ -7,6 +7,7 @@ import server/saved_state { Tx }
 import ./outages { Scope }
 import ./plan { Plan }
 import ./ranking { Entry }
+import ./resilience { Survey }
 import ./state { State, Study }
 import ./workers { Run }
 
@@ -40,12 +41,28 @@ pub fn Viewer.plan(self, state: State, id: Str) -> Plan {
   @open(error.found(state.plans.get(@key(id))))
 }
 
-// A study that isn't done gets 409.
 pub fn Viewer.ranking(self, state: State, id: Str) -> List<Entry> {
-  match @study(state, id).status {
+  check_done(@study(state, id))
+  @open(state.rankings.get(@key(id)) else panic("a study that's done has a ranking"))
+}
+
+// A study with no outages gets 404 even while it's queued, since waiting wouldn't help.
+pub fn Viewer.survey(self, state: State, id: Str) -> Frozen<Survey> {
+  study = @study(state, id)
+  if study.outages is :no_outages {
+    fail error.not_found("the study has no outages, so rerun it with outages set to links or all")
+  }
+
+  check_done(study)
+  @open(state.surveys.get(@key(id)) else panic("a study that's done has tried its outages"))
+}
+
+// A study that isn't done gets 409.
+fn check_done(study: Study) {
+  match study.status {
     :queued => fail error.conflict("the study hasn't finished yet", code: "not_ready")
     :failed => fail error.conflict("the study failed, so it has no results", code: "failed")
-    :done => @open(state.rankings.get(@key(id)) else panic("a study that's done has a ranking"))
+    :done => {}
   }
 }
 

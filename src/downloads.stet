@@ -6,16 +6,20 @@ import server/sheets
 import server/verbs { Verbs }
 import ./access
 import ./plan
+import ./ranking { Entry }
 import ./reports
 import ./state { database }
 import ./turns
 
 pub fn add_routes(edit router: http.Router<Text>) {
   router.read("GET /studies/:id/ranking.csv", download_ranking)
+  router.read("GET /studies/:id/resilience.csv", download_resilience)
 
-  // The largest takes a few seconds, and much longer on one core that's busy with studies.
+  // These wait for a turn. The largest takes a few seconds, and much longer on one core that's busy
+  // with studies.
   router.with(http.Options { time_limit: 2m }, group => {
     group.read("GET /studies/:id/receivers.csv", download_receivers)
+    group.read("GET /studies/:id/outages.csv", download_outages)
   })
 }
 
@@ -26,8 +30,37 @@ fn download_ranking(caller: SignedIn<Text>, request: Request, id: Str) -> Respon
   })
 }
 
-// With no candidate, it's the one that was ranked first.
+fn download_resilience(caller: SignedIn<Text>, request: Request, id: Str) -> Response {
+  database.read(request, state => {
+    survey = access.viewer_for(caller).survey(state, id)
+    sheets.download("resilience.csv", reports.resilience_sheet(survey.standings))
+  })
+}
+
 data Chosen is http.Query { candidate: Text? }
+
+// Returns a candidate's position in the ranking. With no name, it's the one that was ranked first.
+// The name may be as a sheet shows it, with a ' before it.
+fn place_of(entries: [Entry], candidate: Text?) -> Size {
+  name = candidate else return 0
+  unescaped = csv.unescape_formula(name)
+  entries.find_where(entry => entry.name == name)
+    else entries.find_where(entry => entry.name == unescaped)
+    else fail error.not_found("the study has no candidate with that name")
+}
+
+// These rows are stored, since working them out again could take as long as the whole study did.
+fn download_outages(caller: SignedIn<Text>, request: Request, id: Str, chosen: Chosen) -> Response {
+  (survey, entries) = database.read(request, state => {
+    viewer = access.viewer_for(caller)
+    (viewer.survey(state, id), viewer.ranking(state, id))
+  })
+
+  place = place_of(entries, chosen.candidate)
+  turns.compute(caller, request, :download, () => {
+    sheets.download("outages.csv", reports.outages_sheet(survey.trials, entries[place].name, place))
+  })
+}
 
 // These rows would be far larger than the study if they were stored for every candidate. A plan
 // never changes, so they're worked out again for the one that's asked for.
@@ -40,14 +73,11 @@ fn download_receivers(
   (wanted, name) = database.read(request, state => {
     viewer = access.viewer_for(caller)
     entries = viewer.ranking(state, id)
-    (viewer.plan(state, id), chosen.candidate else entries[0].name)
+    (viewer.plan(state, id), entries[place_of(entries, chosen.candidate)].name)
   })
 
   turns.compute(caller, request, :download, () => {
-    // The name may be as a sheet shows it, with a ' before it.
-    candidate = plan.find(wanted.candidates, name)
-      else plan.find(wanted.candidates, csv.unescape_formula(name))
-      else fail error.not_found("the study has no candidate with that name")
+    candidate = plan.find(wanted.candidates, name) else panic("a ranking has its plan's candidates")
     sheets.download("receivers.csv", reports.receivers_sheet(wanted, candidate))
   })
 }

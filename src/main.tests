@@ -46,13 +46,24 @@ const sources = "set,router\ntv,1\n"
 const receivers = "set,router\ntv,2\ntv,3\n"
 const candidates = "candidate,router\nannex,9\nlibrary,3\nside,4\npair,2\npair,3\n"
 
-fn add_study(client: TestClient, title: Str = "Core", more_candidates: Str = "") -> Reply {
-  send_form(client, "/studies", title, [
-    ("topology", topology),
-    ("sources", sources),
-    ("receivers", receivers),
-    ("candidates", "{candidates}{more_candidates}"),
-  ])
+fn add_study(
+  client: TestClient,
+  title: Str = "Core",
+  more_candidates: Str = "",
+  outages: Str? = none,
+) -> Reply {
+  send_form(
+    client,
+    "/studies",
+    title,
+    [
+      ("topology", topology),
+      ("sources", sources),
+      ("receivers", receivers),
+      ("candidates", "{candidates}{more_candidates}"),
+    ],
+    outages,
+  )
 }
 
 test "a bad upload is refused with its reason, and nothing is saved" with scenarios {
@@ -561,9 +572,128 @@ test "outages that are unknown or too many are refused, and nothing is saved" wi
   })
 }
 
+const ring_resilience: List<Text> = [
+  "rank,candidate,status,breaking_outages,worst_stretch,worst_outage",
+  "1,pair,reachable,0,1.5000,link-1-2",
+  "2,core,reachable,1,1.5000,link-1-2",
+  "3,edge,reachable,1,3.0000,link-1-4",
+]
+
+const ring_outages: List<Text> = [
+  "candidate,outage,status,worst_stretch,total_cost,cut_off_pairs,lost_pairs",
+  "core,link-1-2,reachable,1.5000,13,0,0",
+  "core,link-1-4,reachable,1.0000,5,0,0",
+  "core,link-2-3,reachable,1.5000,13,0,0",
+  "core,link-3-4,reachable,1.0000,5,0,0",
+  "core,link-3-5,reachable,1.0000,2,0,1",
+  "core,router-1,no_pairs,,,0,2",
+  "core,router-2,unreachable,,,2,0",
+  "core,router-3,no_pairs,,,0,2",
+  "core,router-4,reachable,1.0000,5,0,0",
+  "core,router-5,reachable,1.0000,2,0,1",
+]
+
+test "resilience.csv and outages.csv are downloaded, by their own campus alone" with scenarios {
+  with_server(() => {
+    (north, south) = (sign_up("north"), sign_up("south"))
+    path = finished(north, add_ring(north, "all", each("", "2,1,1\n1,2,7\n4,4,3\n")))
+    expect sheet(north, "{path}/resilience.csv") == ring_resilience
+    expect sheet(north, "{path}/outages.csv") == ring_outages
+
+    pair = sheet(north, "{path}/outages.csv?candidate=pair")
+    expect pair.has("pair,link-2-3,reachable,1.0000,9,0,0")
+    expect pair.has("pair,router-2,reachable,1.0000,9,0,0")
+    expect north.get("{path}/outages.csv?candidate=attic").status() == 404
+
+    for name in ["resilience.csv", "outages.csv"] {
+      expect south.get("{path}/{name}").status() == 404
+      expect anonymous().get("{path}/{name}").status() == 401
+    }
+  })
+}
+
+test "a rerun with links tries no routers, and leaves the first study as it was" with scenarios {
+  with_server(() => {
+    north = sign_up("north")
+    first = finished(north, add_ring(north, "all"))
+    second = finished(north, send_form(north, "{first}/rerun", none, [], "links"))
+    expect sheet(north, "{second}/resilience.csv")[1..] == [
+      "1,core,reachable,0,1.5000,link-1-2",
+      "2,pair,reachable,0,1.5000,link-1-2",
+      "3,edge,reachable,0,3.0000,link-1-4",
+    ]
+    expect sheet(north, "{second}/outages.csv") == ring_outages[..6]
+    expect send_form(north, "{second}/rerun", "Fall", []).text_at("outages") == "links"
+
+    if each(false, true) {
+      kill()
+      start([])
+    }
+
+    expect north.get(first).text_at("outages") == "all"
+    expect sheet(north, "{first}/resilience.csv") == ring_resilience
+    expect sheet(north, "{first}/outages.csv") == ring_outages
+  })
+}
+
+test "a candidate that no outage worsens names none, and an unreachable one has no numbers"
+    with scenarios {
+  with_server(() => {
+    north = sign_up("north")
+    path = finished(north, add_ring(north, "all", "9,,\n", "stub,5\nhome,1\nannex,9\n"))
+    expect sheet(north, "{path}/resilience.csv")[1..] == [
+      "1,home,reachable,0,1.0000,",
+      "2,pair,reachable,0,1.5000,link-1-2",
+      "3,core,reachable,1,1.5000,link-1-2",
+      "4,edge,reachable,1,3.0000,link-1-4",
+      "5,stub,reachable,2,2.0000,",
+      "6,annex,unreachable,,,",
+    ]
+
+    stub = sheet(north, "{path}/outages.csv?candidate=stub")[1..]
+    expect stub.size == 11 and stub.has("stub,link-3-5,unreachable,,,1,1")
+    expect stub.has("stub,router-9,reachable,2.0000,7,0,0")
+  })
+}
+
+test "outages.csv finds a candidate by the name that a sheet shows, too" with scenarios {
+  with_server(() => {
+    north = sign_up("north")
+    path = finished(north, add_ring(north, "links", more_candidates: "007,4\n"))
+    rows = sheet(north, "{path}/outages.csv?candidate={each("007", "%27007")}")
+    expect csv.rows(rows[2], ',')[0] == ["'007", "link-1-4", "reachable", "3.0000", "13", "0", "0"]
+  })
+}
+
+test "no download comes before the study is done, and the new ones never come without outages"
+    with scenarios {
+  with_server(() => {
+    north = sign_up("north")
+    set_disk_fault(:slow(2s))
+    tried = add_ring(north, "all")
+    for name in ["ranking.csv", "receivers.csv", "resilience.csv", "outages.csv"] {
+      early = north.get("/studies/{tried.text_at("id")}/{name}")
+      expect early.status() == 409 and early.text_at("error") == "not_ready"
+    }
+
+    untried = add_ring(north, "none")
+    for status in ["queued", "done"] {
+      path = "/studies/{untried.text_at("id")}"
+      expect becomes_true(10s, () => north.get(path).text_at("status") == status)
+      for name in ["resilience.csv", "outages.csv"] {
+        refused = north.get("{path}/{name}")
+        expect refused.status() == 404
+          and refused.text_at("message")
+            == "the study has no outages, so rerun it with outages set to links or all"
+      }
+    }
+  })
+}
+
 fn set_up_customer(name: Str) -> Customer {
   (owner, spare) = (sign_up(name), log_in(name))
-  path = finished(owner, add_study(owner, "{name}'s core", more_candidates: "{name},1"))
+  path = finished(owner, add_study(owner, "{name}'s core", "{name},1", outages: "all"))
+  _ = owner.get("{path}/outages.csv?candidate={name}")
   _ = owner.get("{path}/receivers.csv?candidate={name}")
   _ = finished(owner, send_form(owner, "{path}/rerun", "{name}'s rerun", [("topology", topology)]))
   Customer { people: [owner], leavers: [(spare, spare.new_request("POST", "/logout", ""))] }
@@ -585,7 +715,11 @@ test "no sequence of requests breaks a rule" (seed: request_search.Seed) with sc
 test "nobody else can tell that a campus has a study" with scenarios {
   two_worlds.run(with_server, worlds => {
     (north, south) = (set_up_customer("north").people[0], set_up_customer("south").people[0])
-    _ = worlds.secretly(owner: north, outsiders: [south, anonymous()], () => add_study(north))
+    _ = worlds.secretly(
+      owner: north,
+      outsiders: [south, anonymous()],
+      () => add_study(north, outages: "all"),
+    )
   })
 }
 

@@ -5,6 +5,7 @@ import server/private_rows { Private }
 import ./access { Viewer }
 import ./plan { Plan }
 import ./ranking { Entry }
+import ./resilience { Survey }
 import ./state { Rows, State, Study }
 
 type Outcome<T> = found(T) | refused(error.Error)
@@ -18,11 +19,12 @@ fn look_up(
   state: State,
   viewer: Viewer,
   id: Str,
-) -> (Outcome<Study>, Outcome<Plan>, Outcome<List<Entry>>) {
+) -> (Outcome<Study>, Outcome<Plan>, Outcome<List<Entry>>, Outcome<Frozen<Survey>>) {
   (
     outcome_of(() => viewer.study(state, id)),
     outcome_of(() => viewer.plan(state, id)),
     outcome_of(() => viewer.ranking(state, id)),
+    outcome_of(() => viewer.survey(state, id)),
   )
 }
 
@@ -40,6 +42,7 @@ pub fn other_campus_changes_nothing(
   study: Private<Study>?,
   wanted: Private<Plan>?,
   entries: Private<List<Entry>>?,
+  survey: Private<Frozen<Survey>>?,
 ) -> ProofOnly<Bool> fails nothing {
   claim result
 
@@ -49,6 +52,7 @@ pub fn other_campus_changes_nothing(
   set_row(edit state.studies, other, study)
   set_row(edit state.plans, other, wanted)
   set_row(edit state.rankings, other, entries)
+  set_row(edit state.surveys, other, survey)
   after = look_up(state, viewer, asked_id)
   proof_only(identical(before, after))
 }

@@ -2,7 +2,9 @@
 import csv
 import ./plan { Group, Plan }
 import ./ranking { Entry }
+import ./resilience { Standing, Survival }
 import ./routing { Pair, Route }
+import ./trials { Trial }
 
 pub fn ranking_sheet(entries: [Entry]) -> csv.Writer {
   var sheet = csv.Writer.for_people(',', [:general, :words])
@@ -19,6 +21,40 @@ fn score_cells(score: ranking.Score) -> List<Text> {
     :reachable(worst, total_cost) => ["reachable", worst.rounded().text(), "{total_cost}", "0"]
     :unreachable(cut_off_pairs) => ["unreachable", "", "", "{cut_off_pairs}"]
   }
+}
+
+pub fn resilience_sheet(standings: [Standing]) -> csv.Writer {
+  var sheet = csv.Writer.for_people(',', [:general, :words])
+  sheet.write_row([
+    "rank", "candidate", "status", "breaking_outages", "worst_stretch", "worst_outage",
+  ])
+  for index, standing in standings {
+    sheet.write_row(["{index + 1}", standing.name] + survival_cells(standing.survival))
+  }
+
+  sheet
+}
+
+fn survival_cells(survival: Survival?) -> List<Text> {
+  found = survival else return ["unreachable", "", "", ""]
+  cause = found.worst_outage.map(outage => outage.label()) else ""
+  ["reachable", "{found.breaking_outages}", found.worst.rounded().text(), cause]
+}
+
+// Has a row for each outage. `place` is the candidate's position in the ranking.
+pub fn outages_sheet(tried: [Trial], name: Str, place: Size) -> csv.Writer {
+  var sheet = csv.Writer.for_people(',', [:words])
+  sheet.write_row([
+    "candidate", "outage", "status", "worst_stretch", "total_cost", "cut_off_pairs", "lost_pairs",
+  ])
+
+  for trial in tried {
+    labels: List<Text> = [name, trial.outage.label()]
+    cells = trial.score_at(place).map(score_cells) else ["no_pairs", "", "", "0"]
+    sheet.write_row(labels + cells + ["{trial.lost_pairs}"])
+  }
+
+  sheet
 }
 
 // Has a row for each source and receiver pair.

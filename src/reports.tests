@@ -5,6 +5,11 @@ test "a candidate's name can't run as a formula, or spill into another cell" {
   entries = ["=1+1", "a,b"].map(name => Entry { name, score: :unreachable(1) })
   var sheet = ranking_sheet(entries)
   expect csv.rows(sheet.take_text(), ',').map(row => row[1]) == ["candidate", "'=1+1", "a,b"]
+
+  wanted = plan_of([(1, 2, 1)], [1], [2], [group("=1+1", [1])])
+  survey = resilience.survey(wanted, ranking.rank(wanted), :links)
+  expect csv.rows(lines_of(resilience_sheet(survey.standings))[0], ',')[0][1] == "'=1+1"
+  expect csv.rows(lines_of(outages_sheet(survey.trials, "=1+1", 0))[0], ',')[0][0] == "'=1+1"
 }
 
 test "each kind of route has its own row, with only the numbers that exist" {
@@ -83,6 +88,43 @@ test "every row of both sheets matches a slow model" {
   }
 
   expect statuses.size == 4
+}
+
+fn modeled_cells(ordeal: model.Ordeal) -> Text {
+  it = ordeal.standing else return "no_pairs,,,0"
+  if it.is_cut_off { return "unreachable,,,{it.cut_off_pairs}" }
+  "reachable,{four_places(it.worst)},{it.total_cost},0"
+}
+
+test "every row of resilience.csv and outages.csv matches a slow model" {
+  var statuses = Set<Text>()
+  for seed in 0..200 {
+    wanted = model.any_plan(u32(seed))
+    survey = resilience.survey(wanted, ranking.rank(wanted), :links_and_routers)
+    var expected = List<Text>()
+    for index, it in model.survivors(wanted, with_routers: true) {
+      cells = if it.is_cut_off {
+        "unreachable,,,"
+      } else {
+        "reachable,{it.breaks},{four_places(it.worst)},{it.worst_outage}"
+      }
+
+      expected.push("{index + 1},{it.name},{cells}")
+    }
+
+    expect lines_of(resilience_sheet(survey.standings)) == expected
+
+    ordeals = model.ordeals(wanted, with_routers: true)
+    for place, ranked in model.standings(wanted) {
+      lines = lines_of(outages_sheet(survey.trials, ranked.name, place))
+      for line in lines { statuses.add(line.split(',').list()[2]) }
+      expect lines == ordeals[ranked.name].map(
+        it => "{ranked.name},{it.outage},{modeled_cells(it)},{it.lost_pairs}"
+      )
+    }
+  }
+
+  expect statuses.size == 3
 }
 
 // receivers.csv is worked out again at each download, so it could drift from the stored ranking.

@@ -5,9 +5,11 @@ import server/http { Request, Response, SignedIn }
 import server/sheets
 import server/verbs { Verbs }
 import ./access
+import ./outages { Outage }
 import ./plan
 import ./ranking { Entry }
 import ./reports
+import ./resilience { Survey }
 import ./state { database }
 import ./turns
 
@@ -62,22 +64,34 @@ fn download_outages(caller: SignedIn<Text>, request: Request, id: Str, chosen: C
   })
 }
 
+// With no outage, it's the intact network.
+data ChosenPairs is http.Query { candidate: Text?, outage: Text? }
+
 // These rows would be far larger than the study if they were stored for every candidate. A plan
 // never changes, so they're worked out again for the one that's asked for.
 fn download_receivers(
   caller: SignedIn<Text>,
   request: Request,
   id: Str,
-  chosen: Chosen,
+  chosen: ChosenPairs,
 ) -> Response {
-  (wanted, name) = database.read(request, state => {
+  (wanted, name, outage) = database.read(request, state => {
     viewer = access.viewer_for(caller)
     entries = viewer.ranking(state, id)
-    (viewer.plan(state, id), entries[place_of(entries, chosen.candidate)].name)
+    (
+      viewer.plan(state, id),
+      entries[place_of(entries, chosen.candidate)].name,
+      chosen.outage.map(label => outage_named(viewer.survey(state, id), label)),
+    )
   })
 
   turns.compute(caller, request, :download, () => {
     candidate = plan.find(wanted.candidates, name) else panic("a ranking has its plan's candidates")
-    sheets.download("receivers.csv", reports.receivers_sheet(wanted, candidate))
+    sheets.download("receivers.csv", reports.receivers_sheet(wanted, candidate, outage))
   })
+}
+
+fn outage_named(survey: Survey, label: Str) -> Outage {
+  survey.trials.first_where(trial => trial.outage.label() == label)?.outage
+    else fail error.not_found("the study has no outage with that name")
 }

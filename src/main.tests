@@ -612,6 +612,27 @@ test "resilience.csv and outages.csv are downloaded, by their own campus alone" 
   })
 }
 
+test "receivers.csv shows every pair under one of the study's outages" with scenarios {
+  with_server(() => {
+    north = sign_up("north")
+    path = "{finished(north, add_ring(north, "all"))}/receivers.csv"
+    expect sheet(north, "{path}?candidate=pair&outage=link-2-3")[1..]
+      == ["pair,tv,1,3,routed,4,4,4,1.0000", "pair,tv,1,5,routed,4,5,5,1.0000"]
+    expect sheet(north, "{path}?outage=router-2")[1..]
+      == ["core,tv,1,3,receiver_cut_off,,,4,", "core,tv,1,5,receiver_cut_off,,,5,"]
+    expect sheet(north, "{path}?outage=link-3-5")[1..]
+      == ["core,tv,1,3,routed,2,2,2,1.0000", "core,tv,1,5,lost,,,,"]
+    expect sheet(north, "{path}?outage=") == sheet(north, path)
+    for unknown in ["link-2-1", "link-1-3", "router-6", "link-01-2"] {
+      expect north.get("{path}?outage={unknown}").status() == 404
+    }
+
+    expect sign_up("south").get("{path}?outage=link-1-2").status() == 404
+    untried = finished(north, add_ring(north, "none"))
+    expect north.get("{untried}/receivers.csv?outage=link-1-2").status() == 404
+  })
+}
+
 test "a rerun with links tries no routers, and leaves the first study as it was" with scenarios {
   with_server(() => {
     north = sign_up("north")
@@ -623,6 +644,7 @@ test "a rerun with links tries no routers, and leaves the first study as it was"
       "3,edge,reachable,0,3.0000,link-1-4",
     ]
     expect sheet(north, "{second}/outages.csv") == ring_outages[..6]
+    expect north.get("{second}/receivers.csv?outage=router-2").status() == 404
     expect send_form(north, "{second}/rerun", "Fall", []).text_at("outages") == "links"
 
     if each(false, true) {
@@ -671,7 +693,7 @@ test "no download comes before the study is done, and the new ones never come wi
     north = sign_up("north")
     set_disk_fault(:slow(2s))
     tried = add_ring(north, "all")
-    for name in ["ranking.csv", "receivers.csv", "resilience.csv", "outages.csv"] {
+    for name in ["ranking.csv", "receivers.csv?outage=link-1-2", "resilience.csv", "outages.csv"] {
       early = north.get("/studies/{tried.text_at("id")}/{name}")
       expect early.status() == 409 and early.text_at("error") == "not_ready"
     }
@@ -694,6 +716,7 @@ fn set_up_customer(name: Str) -> Customer {
   (owner, spare) = (sign_up(name), log_in(name))
   path = finished(owner, add_study(owner, "{name}'s core", "{name},1", outages: "all"))
   _ = owner.get("{path}/outages.csv?candidate={name}")
+  _ = owner.get("{path}/receivers.csv?outage=link-1-2")
   _ = owner.get("{path}/receivers.csv?candidate={name}")
   _ = finished(owner, send_form(owner, "{path}/rerun", "{name}'s rerun", [("topology", topology)]))
   Customer { people: [owner], leavers: [(spare, spare.new_request("POST", "/logout", ""))] }

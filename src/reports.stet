@@ -1,5 +1,6 @@
 // Lays out a study's results as sheets. A number that doesn't exist is an empty cell.
 import csv
+import ./outages { Outage }
 import ./plan { Group, Plan }
 import ./ranking { Entry }
 import ./resilience { Standing, Survival }
@@ -57,27 +58,37 @@ pub fn outages_sheet(tried: [Trial], name: Str, place: Size) -> csv.Writer {
   sheet
 }
 
-// Has a row for each source and receiver pair.
-pub fn receivers_sheet(wanted: Plan, candidate: Group) -> csv.Writer {
+// Has a row for each source and receiver pair, under the outage or else on the intact network.
+pub fn receivers_sheet(wanted: Plan, candidate: Group, outage: Outage? = none) -> csv.Writer {
   proved require wanted.candidates.has(candidate)
 
-  (pairs, routes) = routing.pairs_and_routes(wanted, candidate)
+  if outage is some(failure) {
+    (pairs, routes) = trials.pairs_and_routes(wanted, candidate, failure)
+    pairs_sheet(candidate.name, pairs, i => routes[i])
+  } else {
+    (pairs, routes) = routing.pairs_and_routes(wanted, candidate)
+    pairs_sheet(candidate.name, pairs, i => routes[i])
+  }
+}
+
+// `route_at` returns none for a pair that's lost.
+fn pairs_sheet(name: Str, pairs: [Pair], route_at: fn(Size) -> Route?) -> csv.Writer {
   var sheet = csv.Writer.for_people(',', [:words, :words])
   sheet.write_row([
     "candidate", "set", "source", "receiver", "status", "rp", "path_cost", "shortest_cost",
     "stretch",
   ])
 
-  for index, route in routes {
-    pair = pairs[index]
-    labels: List<Text> = [candidate.name, pair.set, "{pair.source}", "{pair.receiver}"]
-    sheet.write_row(labels + route_cells(route, pair))
+  for index, pair in pairs {
+    labels: List<Text> = [name, pair.set, "{pair.source}", "{pair.receiver}"]
+    sheet.write_row(labels + route_cells(route_at(index), pair))
   }
 
   sheet
 }
 
-fn route_cells(route: Route, pair: Pair) -> List<Text> {
+fn route_cells(found: Route?, pair: Pair) -> List<Text> {
+  route = found else return ["lost", "", "", "", ""]
   shortest = pair.shortest_cost.map(cost => "{cost}") else ""
   match route {
     :routed(member, stretch) => [

@@ -58,6 +58,12 @@ fn modeled_status(row: model.Row) -> Str {
   if row.source == row.receiver { "local" } else { "routed" }
 }
 
+fn modeled_line(name: Str, row: model.Row) -> Text {
+  labels = "{name},{row.set},{row.source},{row.receiver},{modeled_status(row)}"
+  numbers = "{cell(row.member)},{cell(row.path_cost)},{cell(row.shortest_cost)}"
+  "{labels},{numbers},{row.stretch().map(four_places) else ""}"
+}
+
 test "every row of both sheets matches a slow model" {
   var statuses = Set<Text>()
   for seed in 0..500 {
@@ -79,11 +85,8 @@ test "every row of both sheets matches a slow model" {
     for candidate in wanted.candidates {
       rows = model.rows(wanted, costs, candidate.routers)
       for row in rows { statuses.add(modeled_status(row)) }
-      expect lines_of(receivers_sheet(wanted, candidate)) == rows.map(row => {
-        labels = "{candidate.name},{row.set},{row.source},{row.receiver},{modeled_status(row)}"
-        numbers = "{cell(row.member)},{cell(row.path_cost)},{cell(row.shortest_cost)}"
-        "{labels},{numbers},{row.stretch().map(four_places) else ""}"
-      })
+      expect lines_of(receivers_sheet(wanted, candidate))
+        == rows.map(row => modeled_line(candidate.name, row))
     }
   }
 
@@ -125,6 +128,28 @@ test "every row of resilience.csv and outages.csv matches a slow model" {
   }
 
   expect statuses.size == 3
+}
+
+test "every row of receivers.csv under every outage matches a slow model" {
+  var statuses = Set<Text>()
+  for seed in 0..100 {
+    wanted = model.any_plan(u32(seed))
+    listed = outages.list(wanted.topology, :links_and_routers)
+    for at, failure in model.failures(wanted.topology, with_routers: true) {
+      costs = model.all_costs(failure.left)
+      for candidate in wanted.candidates {
+        lines = lines_of(receivers_sheet(wanted, candidate, listed[at]))
+        for line in lines { statuses.add(line.split(',').list()[4]) }
+        expect lines == failure.rows(wanted, costs, candidate).map(row => {
+          if row.shortest_cost is not none { return modeled_line(candidate.name, row) }
+          "{candidate.name},{row.set},{row.source},{row.receiver},lost,,,,"
+        })
+      }
+    }
+  }
+
+  // A source that's parted from its receiver's member is parted from the receiver too.
+  expect statuses.keys().sorted() == ["local", "lost", "receiver_cut_off", "routed"]
 }
 
 // receivers.csv is worked out again at each download, so it could drift from the stored ranking.

@@ -3,7 +3,7 @@ import ./network { Network }
 import ./outages { Outage }
 import ./plan { Group, Plan, Router }
 import ./ranking { Score }
-import ./routing { Pair }
+import ./routing { Pair, Route }
 
 // `scores` has one for each candidate, from the pairs that aren't lost. It's none if they all are.
 pub data Trial { outage: Outage, lost_pairs: Int, scores: List<Score>? }
@@ -36,4 +36,21 @@ pub fn run(wanted: Plan, candidates: [Group], outage: Outage) -> Trial {
   })
 
   Trial { outage, lost_pairs, scores }
+}
+
+// Returns all of a plan's pairs under the outage, and the route that one of its candidates gives
+// each. A lost pair has none.
+pub fn pairs_and_routes(
+  wanted: Plan,
+  candidate: Group,
+  outage: Outage,
+) -> (List<Pair>, List<Route?>) {
+  proved require wanted.candidates.has(candidate)
+
+  network = Network(outage.topology_left(wanted.topology))
+  pairs = routing.pairs_of(network, wanted)
+  routes = routing.routes_through(network, members_left(candidate, outage), pairs)
+  kept: List<Route?> =
+    List.filled_by(pairs.size, i => if is_lost(pairs[i], outage) { none } else { routes[i] })
+  (pairs, kept)
 }

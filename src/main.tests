@@ -393,15 +393,16 @@ test "whatever fails, an accepted study is finished and a retry doesn't add it t
   set_time_limit(5m)
   with_server(() => {
     campuses = [sign_up("north"), sign_up("south")].map(c => c.with_header("idempotency-key", "k"))
+    asked = ["none", "all"]
     replies = simulate(() => {
-      sent = tasks.map_index(2, i => add_study(campuses[i]))
+      sent = tasks.map_index(2, i => add_study(campuses[i], outages: asked[i]))
       wait(1s)  // The workers save their results here, so faults reach those too.
       sent
     })
 
     for i, campus in campuses {
       // A client that got no reply can't tell if its study was saved, so it tries again.
-      if replies[i].end is not :status(202) { _ = add_study(campus) }
+      if replies[i].end is not :status(202) { _ = add_study(campus, outages: asked[i]) }
 
       saved = campus.get("/studies")
       expect saved.int_at("studies.size") == 1
@@ -409,6 +410,9 @@ test "whatever fails, an accepted study is finished and a retry doesn't add it t
       if replies[i].end is :status(202) { expect replies[i].text_at("id") == id }
       expect becomes_true(2m, () => is_done(campus, id))
       expect sheet(campus, "/studies/{id}/ranking.csv") == first_ranking
+      if asked[i] == "all" {
+        expect sheet(campus, "/studies/{id}/outages.csv")[1..].size == 3 + 5
+      }
     }
   })
 }
@@ -709,6 +713,36 @@ test "no download comes before the study is done, and the new ones never come wi
             == "the study has no outages, so rerun it with outages set to links or all"
       }
     }
+  })
+}
+
+// These have the same candidates and outages, so no stored rule could tell their surveys apart.
+test "studies that run at the same time each get the outages of their own files" with scenarios {
+  with_server(() => {
+    campuses = [sign_up("north"), sign_up("south")]
+    replies = simulate(only: [], () => {
+      sent = tasks.map_index(4, i => add_ring(campuses[i % 2], "all", "1,5,{10 + i}\n"))
+      wait(1s)
+      sent
+    })
+
+    stretches = ["1.2000", "1.1818", "1.1667", "1.1538"]
+    for i, accepted in replies {
+      lines = sheet(campuses[i % 2], "{finished(campuses[i % 2], accepted)}/outages.csv")
+      expect lines.has("core,link-3-5,reachable,{stretches[i]},{14 + i},0,0")
+    }
+  })
+}
+
+test "a study's outages go when it's deleted, or its campus leaves" with scenarios {
+  with_server(() => {
+    north = sign_up("north")
+    path = finished(north, add_ring(north, "all"))
+    _ = finished(north, add_ring(north, "links"))
+    expect north.delete(path).status() == 204 and count_stored_rows() == 4
+    expect north.get("{path}/resilience.csv").status() == 404
+    expect north.delete("/me").status() == 204
+    expect becomes_true(1m, () => count_stored_rows() == 0)
   })
 }
 

@@ -32,10 +32,12 @@ def join(name):
     return json.loads(call("POST", "/join", body=login))["token"]
 
 
-def form(files):
+def form(files, outages=None):
     """Returns a form's body, given each file's rows."""
     part = "--part\r\nContent-Disposition: form-data; name="
     body = f'{part}"title"\r\n\r\nCore\r\n'
+    if outages:
+        body += f'{part}"outages"\r\n\r\n{outages}\r\n'
     for name, rows in files.items():
         text = "\n".join(",".join(map(str, row)) for row in rows)
         body += f'{part}"{name}"; filename="{name}.csv"\r\n\r\n{text}\r\n'
@@ -48,18 +50,26 @@ def send_form(token, path, body):
     return "/studies/" + json.loads(reply)["id"]
 
 
-def refusal_of(token, path, files):
+def refusal_of(token, path, files, outages=None):
     """Returns the body of the 400 that this upload has to get."""
     try:
-        upload(token, path, files)
+        upload(token, path, files, outages)
     except urllib.error.HTTPError as refusal:
         assert refusal.code == 400, refusal
         return json.load(refusal)
     assert False, "the upload was accepted"
 
 
-def upload(token, path, files):
-    return send_form(token, path, form(files))
+def upload(token, path, files, outages=None):
+    return send_form(token, path, form(files, outages))
+
+
+def status_of(token, path):
+    try:
+        call("GET", path, token)
+    except urllib.error.HTTPError as refusal:
+        return refusal.code
+    return 200
 
 
 def study_files(links, sources, receivers, candidates):

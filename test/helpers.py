@@ -1,5 +1,6 @@
 """What the scripts share: a client of the built server, and the largest study."""
 import csv
+import heapq
 import io
 import json
 import os
@@ -91,6 +92,44 @@ def wait_for(token, path):
 
 def download(token, path):
     return list(csv.DictReader(io.StringIO(call("GET", path, token))))
+
+
+def timed(label, action):
+    began = time.monotonic()
+    result = action()
+    print(f"{label}: {time.monotonic() - began:.2f} s", flush=True)
+    return result
+
+
+def costs_from(root, links):
+    neighbors = {}
+    for a, b, cost in links:
+        neighbors.setdefault(a, []).append((b, cost))
+        neighbors.setdefault(b, []).append((a, cost))
+    costs, waiting = {}, [(0, root)]
+    while waiting:
+        cost, router = heapq.heappop(waiting)
+        if router not in costs:
+            costs[router] = cost
+            for other, step in neighbors.get(router, []):
+                heapq.heappush(waiting, (cost + step, other))
+    return costs
+
+
+def drawn_study(routers, links, sources, receivers, candidates):
+    """Returns a connected study. Each source has a set of its own, with that many receivers."""
+    rng = random.Random(1)
+    numbers = rng.sample(range(2**32), routers)
+    ends = {tuple(sorted((numbers[i], rng.choice(numbers[:i])))) for i in range(1, routers)}
+    while len(ends) < links:
+        ends.add(tuple(sorted(rng.sample(numbers, 2))))
+    sets = [f"set{i}".rjust(100, "x") for i in range(sources)]
+    return (
+        [(a, b, rng.randint(1, MAX_COST)) for a, b in sorted(ends)],
+        [(name, rng.choice(numbers)) for name in sets],
+        [(name, router) for name in sets for router in rng.sample(numbers, receivers)],
+        [(f"rp{i}".rjust(100, "x"), rng.choice(numbers)) for i in range(candidates)],
+    )
 
 
 def largest_study():

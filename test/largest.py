@@ -5,33 +5,12 @@ A simulation can't show these things, since a study takes no time in one: that t
 server's limits, that one campus's backlog doesn't hold up another, and that a kill in the middle of
 a study loses nothing.
 """
-import heapq
 import json
 import time
 
-from helpers import call, download, join, largest_study, refusal_of, start, study_files, upload, wait_for
-
-
-def timed(label, action):
-    began = time.monotonic()
-    result = action()
-    print(f"{label}: {time.monotonic() - began:.2f} s", flush=True)
-    return result
-
-
-def costs_from(root, links):
-    neighbors = {}
-    for a, b, cost in links:
-        neighbors.setdefault(a, []).append((b, cost))
-        neighbors.setdefault(b, []).append((a, cost))
-    costs, waiting = {}, [(0, root)]
-    while waiting:
-        cost, router = heapq.heappop(waiting)
-        if router not in costs:
-            costs[router] = cost
-            for other, step in neighbors[router]:
-                heapq.heappush(waiting, (cost + step, other))
-    return costs
+from helpers import (
+    call, costs_from, download, join, largest_study, refusal_of, start, study_files, timed, upload, wait_for,
+)
 
 
 def check_results(token, path, links, candidates):
@@ -77,7 +56,8 @@ def main():
     server = start()
     try:
         north, south = join("north"), join("south")
-        first = timed("upload", lambda: upload(north, "/studies", large))
+        assert timed("refused outages", lambda: refusal_of(north, "/studies", large, "links"))["field"] == "outages"
+        first = timed("upload", lambda: upload(north, "/studies", large, "none"))
         backlog = [upload(north, first + "/rerun", {"topology": large["topology"]}) for _ in range(4)]
 
         timed("a small study beside a backlog", lambda: wait_for(south, upload(south, "/studies", small)))

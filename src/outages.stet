@@ -18,8 +18,38 @@ pub fn Outage.label(self) -> Text {
   }
 }
 
+// Whether the line is between these two routers, in either direction.
+spec fn joins(link: Link, a: Router, b: Router) -> Bool {
+  (link.from == a and link.to == b) or (link.from == b and link.to == a)
+}
+
+pub spec fn is_asked_for(outage: Outage, topology: Topology, scope: Scope) -> Bool {
+  match outage {
+    :link(low, high) => scope is not :no_outages
+      and low < high
+      and any link in topology.links { joins(link, low, high) }
+    :router(router) => scope is :links_and_routers and topology.routers.has(router)
+  }
+}
+
+spec fn may_precede(a: Outage, b: Outage) -> Bool {
+  match (a, b) {
+    (:link(a_low, a_high), :link(b_low, b_high)) => (a_low, a_high) < (b_low, b_high)
+    (:link(_, _), :router(_)) => true
+    (:router(_), :link(_, _)) => false
+    (:router(first), :router(second)) => first <= second
+  }
+}
+
+pub spec fn are_in_order(listed: [Outage]) -> Bool {
+  every i in 1..listed.size { may_precede(listed[i - 1], listed[i]) }
+}
+
 // Returns the links, by lower router and then higher, and then the routers by number.
 pub fn list(topology: Topology, scope: Scope) -> List<Outage> {
+  claim every outage: Outage { result.has(outage) == is_asked_for(outage, topology, scope) }
+  claim are_in_order(result)
+
   match scope {
     :no_outages => []
     :links => of_links(topology.links)
@@ -28,11 +58,25 @@ pub fn list(topology: Topology, scope: Scope) -> List<Outage> {
 }
 
 fn of_links(links: [Link]) -> List<Outage> {
+  claim every outage in result {
+    outage is :link(low, high) and low < high and any link in links { joins(link, low, high) }
+  }
+
+  claim every link in links {
+    link.from == link.to or result.has(:link(min(link.from, link.to), max(link.from, link.to)))
+  }
+
+  claim are_in_order(result)
+
   var ends = links
     .filter(link => link.from != link.to)
     .map(link => (min(link.from, link.to), max(link.from, link.to)))
   ends.sort()
   ends.dedup()
+  prove every link in links {
+    link.from == link.to or ends.has((min(link.from, link.to), max(link.from, link.to)))
+  }
+
   ends.map(((low, high)) => Outage.link(low, high))
 }
 
@@ -51,7 +95,21 @@ fn Outage.takes_link(self, link: Link) -> Bool {
   }
 }
 
+spec fn survives(link: Link, outage: Outage) -> Bool {
+  match outage {
+    :link(low, high) => not (low <= high and joins(link, low, high))
+    :router(gone) => not [link.from, link.to].has(gone)
+  }
+}
+
+pub spec fn is_left(left: Topology, topology: Topology, outage: Outage) -> Bool {
+  left.routers == topology.routers
+    and left.links == topology.links.filter(link => survives(link, outage))
+}
+
 // A router that's gone is still listed, with no links, since the plan's other files may name it.
 pub fn Outage.topology_left(self, topology: Topology) -> Topology {
+  claim is_left(result, topology, self)
+
   Topology { ..topology, links: topology.links.filter(link => not @takes_link(link)) }
 }

@@ -125,7 +125,7 @@ spec fn is_worst(worst: Stretch, routes: [Route]) -> Bool {
       or routes.any(route => route is :routed(_, stretch) and stretch == worst))
 }
 
-spec fn is_score_of(score: Score, routes: [Route]) -> Bool {
+pub spec fn is_score_of(score: Score, routes: [Route]) -> Bool {
   match score {
     :reachable(worst, total_cost) =>
       not routes.any(is_cut_off) and is_worst(worst, routes) and total_cost == routes.sum(cost_of)

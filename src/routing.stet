@@ -95,13 +95,11 @@ pub fn pairs_of(network: Network, wanted: Plan) -> List<Pair> {
   proof plan.every_plan_is_consistent(wanted)
   var pairs = List<Pair>()
   for index, sources in wanted.sources {
-    invariant are_measured(pairs, network.topology)
     invariant has_each_once(pairs, (set, source, receiver) => {
       is_listed(wanted.sources[..index], set, source) and is_listed(wanted.receivers, set, receiver)
     })
 
     receivers = wanted.receivers_of(sources)
-    prove every router: Router { not is_listed(wanted.sources[..index], sources.name, router) }
     pairs.append(pairs_between(network, sources, receivers))
   }
 

@@ -1,5 +1,10 @@
 # Notes
 
+## Open questions
+- Should the quota count a study's size? Outages' results are stored, so that a study that's done
+  can always be downloaded at once. That takes about 3 MB for a campus of 500 routers and 50
+  candidates, but up to about 100 MB with 2,000 candidates, and a campus may still keep 500 studies.
+
 ## Rules that must always hold
 1. A receiver's stretch is its cost through the rendezvous point over its shortest-path cost, and
    is never below one.
@@ -75,8 +80,8 @@
   Deleting a study doesn't stop work that has begun, but its result is dropped.
 - A study that's deleted while it's queued keeps its place until a worker reaches it. A campus that
   has 1,000 places, counting those, gets 429 `busy` for another study.
-- Two of a campus's uploads are read at once, and two of its receivers.csv are worked out at once.
-  Its others wait, for up to 20 s and 100 s, and then get 429 `busy`.
+- Two of a campus's uploads are read at once, and two of its receivers.csv or outages.csv are worked
+  out at once. Its others wait, for up to 20 s and 100 s, and then get 429 `busy`.
 - A study is `failed` only if the program panics on it, or it takes five minutes of CPU time.
 - In a download, a name that a spreadsheet would run or turn into a number has a `'` before it.
   One such as MAR1, which it may take for a date, doesn't. `?candidate=` takes a name as it was

@@ -3,7 +3,8 @@
 An HTTP service that helps a campus network team choose where its multicast rendezvous point (RP)
 goes. The team uploads its topology, sources, receivers and candidate placements, and a background
 study ranks the candidates by their worst *stretch*: a receiver's path cost through the RP, divided
-by its shortest-path cost. NOTES.md has the rules, and what was decided where the spec is silent.
+by its shortest-path cost. It can also rank them by how they survive a failed link or router.
+NOTES.md has the rules, and what was decided where the spec is silent.
 
 An anycast path runs from the source to the receiver's nearest member. **That leaves out the
 source's leg to its own nearest member,** so a set can score better here than under RFC 4610. With
@@ -19,8 +20,9 @@ since sign-up is open and the quota counts studies of any size.
 
 It listens on 127.0.0.1:8080 and saves to data/. `HOST`, `PORT` and `DATA` change those, and `HOSTS`
 lists any names that it's called by. Studies are kept in memory too, and a large one takes about
-1.3 MB, so allow about 1.5 GB (`STET_MEMORY`) for each campus that may keep 500 of those. From this
-folder:
+1.3 MB, so allow about 1.5 GB (`STET_MEMORY`) for each campus that may keep 500 of those.
+**Outages add to that,** by a score for each candidate under each outage: about 3 MB for 50
+candidates and 1,500 outages, and up to about 100 MB at the limit. From this folder:
 
     field() { sed -E "s/.*\"$1\":\"([^\"]*)\".*/\1/"; }
     TOKEN=$(curl -s 127.0.0.1:8080/join --json '{"name":"north","password":"a long password"}' | field token)
@@ -31,6 +33,8 @@ folder:
     sleep 1; api /studies/$ID/ranking.csv
     api "/studies/$ID/receivers.csv?candidate=library"
     api /studies/$ID/rerun -F topology=@example/new-topology.csv
+    ID=$(api /studies/$ID/rerun -F outages=all | field id)
+    sleep 1; api /studies/$ID/resilience.csv
 
 The ranking is:
 
@@ -46,16 +50,18 @@ The ranking is:
 |-|-|
 | `POST /join`, `POST /login` | Take a `name` and a `password`, and return a bearer `token`. An account is one campus |
 | `POST /logout`, `DELETE /me` | End the session, or delete the account and its studies (send the `password`) |
-| `POST /studies` | Takes a multipart form with a `title` and the four files, and queues a study |
-| `GET /studies`, `GET /studies/:id` | Show each study's `status`: `queued`, and then `done` or `failed` |
-| `GET /studies/:id/ranking.csv` | The candidates, best first. Both downloads get 409 unless the study is done |
-| `GET /studies/:id/receivers.csv` | The RP, costs and stretch of each source and receiver pair, for `?candidate=NAME` or else the best one |
-| `POST /studies/:id/rerun` | Queues a new study. Its form has only the files, or the title, that have changed |
+| `POST /studies` | Takes a multipart form with a `title`, the four files and optionally `outages`, and queues a study |
+| `GET /studies`, `GET /studies/:id` | Show each study's `outages`, and its `status`: `queued`, and then `done` or `failed` |
+| `GET /studies/:id/ranking.csv` | The candidates, best first. Every download gets 409 unless the study is done |
+| `GET /studies/:id/receivers.csv` | The RP, costs and stretch of each source and receiver pair, for `?candidate=NAME` or else the best one. With `?outage=NAME`, it's under that outage |
+| `GET /studies/:id/resilience.csv` | The candidates, by how they survive the outages |
+| `GET /studies/:id/outages.csv` | What each outage does to `?candidate=NAME`, or else to the best one in ranking.csv |
+| `POST /studies/:id/rerun` | Queues a new study. Its form has only the files and fields that have changed |
 | `DELETE /studies/:id` | Deletes a study, even one that's queued |
 | `GET /healthz` | Says whether the server is ready |
 
 A pair's status is `routed`, `local` (on its source's own router), `receiver_cut_off` or
-`source_cut_off`. A number that doesn't exist is an empty cell.
+`source_cut_off`, and under an outage it may be `lost`. A number that doesn't exist is an empty cell.
 
 ## Files
 
@@ -77,7 +83,46 @@ their routers in the same order. A study that was accepted before this rule keep
 use the cheaper cost both ways, but rerunning it takes a mended topology.
 
 A study may have 10,000 routers, 100,000 source and receiver pairs, 100 members in an anycast set
-and a form of 16 MiB. The largest takes 12 to 20 seconds. A campus may keep 500 studies.
+and a form of 16 MiB. The largest takes 12 to 30 seconds, without outages. A campus may keep 500 studies.
+
+## Outages
+
+`outages` is `none`, `links`, or `all` for links and routers. Left out or blank, it's `none` in an
+upload, and a rerun keeps the earlier study's. With `none`, resilience.csv and outages.csv get 404.
+
+Outages happen one at a time, links first. `router-7` removes that router, its links and any member
+on it. `link-2-7`, lower number first, removes every line between those two routers. **So parallel
+links fail together,** and a study can't show what a spare link between the same two routers is
+worth.
+
+A pair is *lost* if its source's or receiver's router is gone, or no path joins them, and it counts
+against no candidate. The other pairs are routed afresh on the network that's left. An outage
+*breaks* a candidate if it leaves any of them cut off.
+
+- **resilience.csv** has `rank,candidate,status,breaking_outages,worst_stretch,worst_outage`. The
+  stretch is the worst over the intact network and every outage that doesn't break the candidate.
+  `worst_outage` is the first that gives it, and is empty if none is worse than the intact network.
+  The order is fewest breaking outages, then worst stretch, then rank in ranking.csv. A candidate
+  that's `unreachable` there comes last, with no numbers.
+- **outages.csv** has `candidate,outage,status,worst_stretch,total_cost,cut_off_pairs,lost_pairs`.
+  The status is `reachable`, `unreachable` if the outage breaks the candidate, or `no_pairs` if every
+  pair is lost.
+
+**A study with outages may take 2,000,000,000 steps,** which is up to about a minute. A larger one
+gets 400 on `outages`, with its own figure.
+
+    steps = (O + 1) × (2 × (R + L) × (S + C + 1) + P × (C + 5))
+
+| | Counts |
+|-|-|
+| R | Routers |
+| L | Topology lines that are links, so a link that's listed each way counts twice |
+| O | Outages: the pairs of different routers that a line joins, plus R with `all` |
+| S, C | Lines of `sources`, and of `candidates`, less any repeats |
+| P | Source and receiver pairs |
+
+With `all`, 500 routers, 1,000 links listed each way, 20 sources, 5,000 pairs and 50 candidate lines
+make 945,630,000 steps, and take about 25 seconds.
 
 ## What's proved, and what isn't
 
@@ -99,6 +144,19 @@ and a form of 16 MiB. The largest takes 12 to 20 seconds. A campus may keep 500 
 - No plan makes the ranking panic. That leaves out adding up a candidate's total, which could only
   overflow with about 90 times the pairs that an upload may have.
 
+**Proved of outages,** starting from a plan and its ranking:
+- Every outage that was asked for is tried, in order, and no other is.
+- Under each, a candidate's stretch, total and count of cut-off pairs follow the rules above, on the
+  links and members that are left, for exactly the pairs that aren't lost. An outage that breaks it,
+  or loses every pair, gives no stretch or total. The count of lost pairs is exact.
+- The pairs and routes behind receivers.csv under an outage follow the same rules.
+- The list behind resilience.csv has each candidate once, in the order given under Outages, with its
+  count of breaking outages, its worst stretch and the first outage that gives it. One that's
+  unreachable in the ranking has none of those.
+- That worst stretch is never below the candidate's worst stretch in the ranking.
+
+That trying outages doesn't panic is only tested.
+
 These proofs trust the claims of Stet's graph library, and say nothing of time or memory. They stop
 before the results are saved, or laid out as CSV.
 
@@ -111,12 +169,12 @@ before the results are saved, or laid out as CSV.
 
 **Proved of every route and job,** and also checked at each change:
 - A campus changes only its own rows.
-- A study always has its plan, and its plan and ranking go when it does. Its job may stay in the
-  queue for a while. A plan or a ranking is never edited.
+- A study always has its plan, and its plan and results go when it does. Its job may stay in the
+  queue for a while. A plan or a result is never edited.
 - A study begins as `queued`, and once it's `done` or `failed` it stays so. It has a ranking exactly
-  when it's `done`.
-- A stored study's title, creation time and `rerun_of` never change. That the replies show them as
-  they were accepted is only tested.
+  when it's `done`, and its outages' results exactly when it's `done` and asked for some.
+- A stored study's title, creation time, `rerun_of` and `outages` never change. That the replies show
+  them as they were accepted is only tested.
 
 These trust the store. Adding a study and saving its result first test that the rows they find obey
 these rules, and panic if not. That a valid request is accepted is only tested, and so is that a
@@ -127,22 +185,26 @@ of deleted studies.
 
 **Proved of privacy,** trusting sign-in:
 - A request can open only its own campus's stored rows. That leaves out the workers, which read a
-  plan for the campus that queued it.
-- Looking up a study, its plan or its ranking gives the same answer or refusal, whatever another
+  plan and its `outages` for the campus that queued it.
+- Looking up a study, its plan or its results gives the same answer or refusal, whatever another
   campus has stored. The list of studies and the whole HTTP replies are only tested for that, and
   how long they take isn't checked.
 
 **Checked at run time:** a saved ranking names each of its plan's candidates once and no others, no
 router is listed twice in a set, a campus keeps at most 500 studies, no plan is saved for a new
-study if its two directions disagree, and a stored plan is still consistent when it's loaded.
+study if its two directions disagree, and a stored plan is still consistent when it's loaded. The
+saved results of outages have each of the study's outages in order, and each of its candidates once.
 
 **Only tested:**
-- Reading the files, their limits, and which files a rerun keeps.
+- Reading the files and `outages`, their limits, and what a rerun keeps.
+- That a study within the limit on outages takes about a minute. slow/outage_limit.py times four.
 - Writing the sheets. Every cell under the headers is compared with a slow model on drawn plans,
-  including those with pairs cut off, and the two sheets are compared with each other.
-- That a worker saves the ranking of the study's own plan, and a download reads that study's.
+  including those with pairs cut off, and ranking.csv is compared with receivers.csv.
+- That a worker saves the results of the study's own plan, and a download reads that study's, for the
+  candidate and the outage that were named.
 - That an accepted study finishes, even after a crash or a full disk.
 - That a study saved before disagreeing topologies were refused still opens, finishes and keeps its
-  downloads, on data that the earlier build wrote.
+  downloads, on data that the earlier build wrote. The same goes for opening and rerunning one that
+  was saved before there were outages.
 - That campuses with backlogs take turns at the workers, and don't hold up another campus.
 - That a campus's many uploads or downloads don't hold up another's study.

@@ -1,9 +1,9 @@
 # Notes
 
 ## Open questions
-- Should the quota count a study's size? Outages' results are stored, so that a study that's done
-  can always be downloaded at once. That takes about 3 MB for a campus of 500 routers and 50
-  candidates, but up to about 100 MB with 2,000 candidates, and a campus may still keep 500 studies.
+- Which field should a rerun be refused on when its own `link_changes` disagree, as `1,2,9` and
+  `2,1,5` do? The ticket's list of refusals leaves this out. Rule 10 still refuses it, and for now on
+  `topology`, like every other rerun whose topology disagrees.
 
 ## Rules that must always hold
 1. A receiver's stretch is its cost through the rendezvous point over its shortest-path cost, and
@@ -34,6 +34,9 @@
     it does by cutting off a pair that isn't lost.
 15. A candidate's worst stretch in resilience.csv is never below its worst stretch in ranking.csv.
 16. ranking.csv, and receivers.csv without `outage`, are the same whatever `outages` is.
+17. In a rerun with `link_changes`, a link that the file doesn't name is exactly as it was, and one
+    that it names has only the file's lines. No router is dropped.
+18. That rerun's downloads are those of a topology edited in that way by hand.
 
 ## Other rules
 - The path through an anycast set runs from the source to the receiver's nearest member, and on to
@@ -54,9 +57,16 @@
   even if the rerun only keeps that topology. The message gives one pair, its cheapest cost each
   way, how many pairs disagree and how to mend the file. That pair has the lowest router number, and
   then the lowest other number. This refusal comes before any about the other three files.
+- Directions are compared once any `link_changes` are made. So the changes can mend a study from
+  before rule 10, and are refused if they leave a pair that disagrees.
+- Changes that leave over 10,000 routers, or over 50,000 lines that are links, get 400 on
+  `link_changes`. A router that's left with no links doesn't count as a line.
+- Removing a link twice in one file counts once. A line from a router to itself can't be changed or
+  removed by `link_changes`.
+- `link_changes` with `topology`, or in a first upload, is refused before any file is read.
 - An upload is refused if it names a router that isn't in the topology, or a set that lacks sources
   or receivers, since that's most likely a typo. That includes the files that a rerun keeps, so a
-  router that loses its last link stays in the topology as a line such as `9,,`.
+  router that loses its last link stays in a new `topology` as a line such as `9,,`.
 - A form with a file or a field that isn't a study's is refused, and so is a file that's sent as text.
 - `outages` is `none`, `links` or `all`, in lower case and with no spaces. A bad value is refused
   before the files are read, and a study that's too large for its outages after they've passed.

@@ -1,7 +1,7 @@
 // A slow model of a study, written from the spec's words. It calls none of the program's code.
 import random
 import ./examples { group }
-import ./plan { Group, Link, Plan, Router, Topology }
+import ./plan { Group, Link, LinkCost, Plan, Router, Topology }
 
 pub type Costs = Map<(Router, Router), Int>
 
@@ -205,6 +205,45 @@ fn cheapest_line(topology: Topology, from: Router, to: Router) -> Int? {
     .filter(link => link.from == from and link.to == to)
     .map(link => Int(link.cost))
     .min()
+}
+
+// A line of `link_changes`.
+pub type Edit = (Router, Router, LinkCost?)
+
+// Deletes the old lines of each pair that's named, and then types in the new ones. Returns none if
+// the changes have to be refused.
+pub fn edited_by_hand(earlier: Topology, edits: [Edit]) -> Topology? {
+  var routers = copy earlier.routers, links = copy earlier.links
+  for (from, to, cost) in edits {
+    pair = Set.of([from, to])
+    was_linked = earlier.links.any(it => Set.of([it.from, it.to]) == pair)
+    gets_a_cost = edits.any(it => Set.of([it.0, it.1]) == pair and it.2 is not none)
+    if pair.size < 2 or (cost is none and (gets_a_cost or not was_linked)) { return none }
+    links.retain(it => Set.of([it.from, it.to]) != pair)
+  }
+
+  for (from, to, cost) in edits {
+    links.push(Link { from, to, cost: cost else continue })
+    for router in [from, to] { routers.push_unique(router) }
+  }
+
+  Topology { routers, links }
+}
+
+// Each has two different routers. About half name one of the links, and some name a new router.
+pub fn any_edits(seed: u32, earlier: Topology) -> List<Edit> {
+  var rng = random.new(seed), edits = List<Edit>()
+  for _ in 0..1 + rng.below(4) {
+    var ends = earlier.routers + [5, 6]
+    if rng.below(2) == 0 and rng.choice(earlier.links) is some(link) and link.from != link.to {
+      ends = [link.from, link.to]
+    }
+
+    rng.shuffle(edit ends)
+    edits.push((ends[0], ends[1], LinkCost.of(rng.below(4))))
+  }
+
+  edits
 }
 
 fn any_group(edit rng: random.Rng, name: Str, routers: [Router]) -> Group {

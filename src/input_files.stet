@@ -1,6 +1,7 @@
-// Reads the four CSV files of a study. Each fails with a 400 that says which line is wrong.
+// Reads the CSV files of a study. Each fails with a 400 that says which line is wrong.
 import csv
 import error
+import ./link_changes { Change }
 import ./plan { Group, Link, LinkCost, Name, Router, Topology, max_routers }
 
 // A line with only `from` names a router that has no links.
@@ -24,6 +25,17 @@ pub fn topology(file: [u8]) -> Topology {
 
   if routers.size > max_routers { fail error.bad_request("has over {max_routers} routers") }
   Topology { routers: routers.keys(), links }
+}
+
+// The columns are a topology's, but a line with no cost removes a link.
+pub fn changes(file: [u8]) -> List<Change> {
+  lines_of<TopologyLine>(file, plan.max_topology_lines).map(((number, line)) => {
+    if line.to is some(to) and to != line.from {
+      return Change { line: number, from: line.from, to, cost: line.cost }
+    }
+
+    fail error.bad_request("a change needs two different routers, on line {number}")
+  })
 }
 
 pub fn sources(file: [u8]) -> List<Group> { sets(file, plan.max_source_lines) }

@@ -5,6 +5,11 @@ fn topology_problem(text: Str) -> Text {
   "none"
 }
 
+fn changes_problem(text: Str) -> Text {
+  _ = changes(text) catch e { return e.public_message() }
+  "none"
+}
+
 fn candidates_problem(text: Str) -> Text {
   _ = candidates(text) catch e { return e.public_message() }
   "none"
@@ -43,6 +48,27 @@ test "a bad topology is refused, with its line" {
   expect topology_problem("") == "needs a header, and at least one line under it"
 }
 
+test "a change has its line's number, and no cost if that's empty" {
+  expect changes("\u{feff}Cost, From ,To,Note\r\n9, 1, 2,dearer\r\n,,,\r\n ,5,3,gone\r\n")
+    == [Change { line: 2, from: 1, to: 2, cost: 9 }, Change { line: 4, from: 5, to: 3, cost: none }]
+}
+
+test "a bad change is refused, with its line" {
+  expect changes_problem("from,to,cost\n1,2,9\n{each("2,2,5", "2,2,", "9,,", "9,,5")}")
+    == "a change needs two different routers, on line 3"
+  expect changes_problem("from,to,cost\n,2,5")
+    == "from: is empty, but must be a whole number, on line 2"
+  expect changes_problem("from,to,cost\n1,2,0") == "cost: must be 1 to 16777215, on line 2"
+  expect changes_problem("from,to,cost\n") == "needs a header, and at least one line under it"
+}
+
+test "a cost that's missing, and not just empty, doesn't remove a link" {
+  expect changes_problem(each("from,to\n1,2", "from,to,price\n1,2,9"))
+    == "cost: there's no column with this name, on line 2"
+  expect changes_problem("from,to,cost\n1,2")
+    == "a row has a different number of cells than the header, on line 2"
+}
+
 test "a bad candidate is refused, with its line" {
   expect candidates_problem("candidate,router\n ,1")
     == "candidate: must be 1 to 100 bytes, on line 2"
@@ -56,6 +82,10 @@ test "a file may reach its limits, but not pass them" {
   expect topology_problem("from,to,cost\n{lone_routers}") == "none"
   expect topology_problem("from,to,cost\n{lone_routers}10000,,") == "has over 10000 routers"
 
+  parallel = "1,2,1\n".repeat(50_000)
+  expect changes_problem("from,to,cost\n{parallel}") == "none"
+  expect changes_problem("from,to,cost\n{parallel}1,2,1") == "has over 50000 lines"
+
   members = "rp,1\n".repeat(2_000)
   expect candidates_problem("candidate,router\n{members}") == "none"
   expect candidates_problem("candidate,router\n{members}rp,2") == "has over 2000 lines"
@@ -63,5 +93,6 @@ test "a file may reach its limits, but not pass them" {
 
 test "any bytes are read or get a 400" (bytes: List<u8>) {
   _ = topology(concat(["from,to,cost\n", bytes])) catch e { expect e.status == 400 }
+  _ = changes(concat(["from,to,cost\n", bytes])) catch e { expect e.status == 400 }
   _ = sources(concat(["set,router\n", bytes])) catch e { expect e.status == 400 }
 }

@@ -3,8 +3,9 @@ import error
 import multipart { Form }
 import ./directions { Disagreement }
 import ./input_files
+import ./link_changes
 import ./outages { Scope }
-import ./plan { Group, Link, Plan, max_members, max_outage_work, max_pairs }
+import ./plan { Group, Link, Plan, Topology, max_members, max_outage_work, max_pairs }
 import ./state { Title }
 
 // Returns none if the form has no title, or a browser sent it blank.
@@ -30,7 +31,9 @@ pub fn plan_in(form: Form, asked: Scope, earlier: Plan? = none) -> Plan {
   claim if succeeds { directions.nothing_is_undercut(result.topology.links) }
 
   check_parts(form)
-  topology = read_file(form, "topology", input_files.topology) else copy earlier?.topology
+  topology = changed_topology(form, earlier)
+    else read_file(form, "topology", input_files.topology)
+    else copy earlier?.topology
   if topology is some(chosen) { check_directions(chosen.links) }
   sources = read_file(form, "sources", input_files.sources) else copy earlier?.sources
   receivers = read_file(form, "receivers", input_files.receivers) else copy earlier?.receivers
@@ -50,7 +53,7 @@ pub fn plan_in(form: Form, asked: Scope, earlier: Plan? = none) -> Plan {
   wanted
 }
 
-const file_names: List<Text> = ["topology", "sources", "receivers", "candidates"]
+const file_names: List<Text> = ["topology", "link_changes", "sources", "receivers", "candidates"]
 
 // If a misnamed file were ignored, a rerun would seem to show that the change made no difference.
 fn check_parts(form: Form) {
@@ -66,10 +69,40 @@ fn check_parts(form: Form) {
   }
 }
 
-// Returns none if the form has no such file. A failure's field is the file, and then any column.
+// Returns none if the form has no `link_changes`.
+fn changed_topology(form: Form, earlier: Plan?) -> Topology? {
+  file = try form.file("link_changes")
+  base = earlier else fail refusal("link_changes", "is only for a rerun")
+  if form.file("topology") is not none {
+    fail refusal("link_changes", "can't be sent with a topology")
+  }
+
+  changes = parsed("link_changes", file.content, input_files.changes)
+  link_changes.apply(base.topology, changes) catch problem {
+    fail refusal("link_changes", reason_for(problem))
+  }
+}
+
+fn reason_for(problem: link_changes.Problem) -> error.Sentence {
+  match problem {
+    :no_such_link(it) =>
+      "the earlier study has no link between {it.from} and {it.to} to remove, on line {it.line}"
+    :also_has_cost(it) =>
+      "the link between {it.from} and {it.to} is given a cost, but is removed on line {it.line}"
+    :too_many_links => "would leave the topology with over {plan.max_topology_lines} links"
+    :too_many_routers => "would leave the topology with over {plan.max_routers} routers"
+  }
+}
+
+// Returns none if the form has no such file.
 fn read_file<T: Owned>(form: Form, name: Str, parse: fn([u8]) -> T fails error.Error) -> T? {
   file = try form.file(name)
-  parse(file.content) catch e {
+  parsed(name, file.content, parse)
+}
+
+// A failure's field is the file, and then any column.
+fn parsed<T: Owned>(name: Str, content: [u8], parse: fn([u8]) -> T fails error.Error) -> T {
+  parse(content) catch e {
     column = error.field_of(e)
     field = if column.is_empty() { "{name}" } else { "{name}.{column}" }
     fail error.with_field(e, field)

@@ -92,6 +92,7 @@ test "a misnamed file, or one that's sent as text, isn't ignored" {
 
   for (name, reason) in [
     ("topology", "has to be sent as a file"),
+    ("link_changes", "has to be sent as a file"),
     ("links", "isn't one of the form's fields"),
   ] {
     sent = multipart.encode([:field(name, "links.csv")])
@@ -119,6 +120,78 @@ test "a topology that disagrees is refused before the other files are read" {
     form_of([("topology", "from,to,cost\n1,2,2\n2,1,3"), ("sources", "")]),
     :no_outages,
   ) fails e and error.field_of(e) == "topology"
+}
+
+fn changes_form(changes: Str, others: [(Str, Str)] = []) -> Form {
+  file = "from,to,cost\n{changes}"
+  form_of(others + [("link_changes", file[..])])
+}
+
+fn changes_problem(changes: Str, earlier: Plan?, others: [(Str, Str)] = []) -> Text? {
+  _ = plan_in(changes_form(changes, others), :no_outages, earlier) catch e {
+    return e.public_message()
+  }
+
+  none
+}
+
+test "link changes edit the earlier topology, and may come with the other files" {
+  earlier = plan_of([(1, 2, 1), (2, 3, 1)], [1], [2], [group("rp", [3])])
+  expect plan_in(changes_form("3,2,\n1,4,5"), :no_outages, earlier)
+    == plan_of([(1, 2, 1), (1, 4, 5)], [1], [2], [group("rp", [3])])
+
+  others: List<(Str, Str)> = [
+    ("sources", "set,router\ntv,20"),
+    ("receivers", "set,router\ntv,21"),
+    ("candidates", "candidate,router\nnew,21"),
+  ]
+  wanted = plan_in(changes_form("20,21,1", others), :no_outages, earlier)
+  expect wanted.sources == [group("tv", [20])] and wanted.receivers == [group("tv", [21])]
+  expect wanted.candidates == [group("new", [21])]
+}
+
+test "link changes are refused with a topology or in a first upload, whatever the files hold" {
+  changes = each("1,2,9", "1,2,x")
+  topology: List<(Str, Str)> = [("topology", each("from,to,cost\n1,2,1", "x"))]
+  expect changes_problem(changes, plan_of([(1, 2, 1)], [1], [2]), topology)
+    == "link_changes: can't be sent with a topology"
+  expect changes_problem(changes, none, topology[..each(0, 1)])
+    == "link_changes: is only for a rerun"
+}
+
+test "two files of link changes are refused, so that neither is ignored" {
+  earlier = plan_of([(1, 2, 1)], [1], [2])
+  form = changes_form("1,2,9", [("link_changes", "from,to,cost\n1,3,1")])
+  expect plan_in(form, :no_outages, earlier) fails e and error.field_of(e) == "link_changes"
+}
+
+test "a removal that's refused is named, with its line" {
+  earlier = plan_of([(1, 2, 1)], [1], [2])
+  expect changes_problem("1,2,5\n\n3,1,", earlier)
+    == "link_changes: the earlier study has no link between 3 and 1 to remove, on line 4"
+  expect changes_problem("2,1,\n1,2,5", earlier)
+    == "link_changes: the link between 2 and 1 is given a cost, but is removed on line 2"
+}
+
+test "link changes can't take a topology past its limits" {
+  expect changes_problem("1,3,1", plan_of(List.filled(50_000, (u32(1), u32(2), 1)), [1], [2]))
+    == "link_changes: would leave the topology with over 50000 links"
+  star = List.filled_by(9_992, i => "1,{i + 10},1\n").join("")
+  expect changes_problem(star, plan_of([], [1], [2]))
+    == "link_changes: would leave the topology with over 10000 routers"
+}
+
+test "directions are compared once the link changes are made" {
+  agreeing = plan_of([(1, 2, 2), (2, 1, 2)], [1], [2])
+  expect changes_problem(each("1,2,9", "2,1,9", "1,2,9\n2,1,9"), agreeing) is none
+  expect changes_problem("1,2,9\n2,1,5", agreeing) is some(reason)
+    and reason.starts_with("topology: 1 to 2 costs 9, but 2 to 1 costs 5, and 1 pair")
+
+  // This one was saved before such topologies were refused.
+  disagreeing = plan_of([(1, 2, 2), (2, 1, 100)], [1], [2])
+  expect changes_problem(each("1,2,9", "2,1,"), disagreeing) is none
+  expect changes_problem("1,3,9", disagreeing) is some(kept)
+    and kept.starts_with("topology: 1 to 2 costs 2, but 2 to 1 costs 100, and 1 pair")
 }
 
 fn scope_in(sent: Str) -> Scope? {
@@ -167,4 +240,10 @@ test "a study's outages may reach their limit, but not pass it" {
         + "Ask for fewer outages, or send fewer sources, receivers or candidates"
 
   _ = plan_in(form_of([]), :no_outages, chain(1_000, 1_000))
+}
+
+test "the limit on outages counts the changed topology" {
+  _ = plan_in(changes_form("0,1,"), :links, chain(203, 474))
+  expect plan_in(changes_form("0,2,1"), :links, chain(202, 474)) fails e
+    and error.field_of(e) == "outages"
 }

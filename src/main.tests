@@ -501,24 +501,26 @@ test "a campus can't pile up jobs by adding studies and deleting them" with scen
 }
 
 // Routers 1 to 4 make a ring, and 5 hangs off 3.
+const ring = "from,to,cost\n1,2,1\n2,3,1\n1,4,2\n3,4,2\n3,5,1\n"
+const ring_candidates = "candidate,router\ncore,2\nedge,4\npair,2\npair,4\n"
+
+fn ring_files(links: Str = ring, placements: Str = ring_candidates) -> List<(Str, Str)> {
+  [
+    ("topology", links),
+    ("sources", "set,router\ntv,1\n"),
+    ("receivers", "set,router\ntv,3\ntv,5\n"),
+    ("candidates", placements),
+  ]
+}
+
 fn add_ring(
   client: TestClient,
   outages: Str?,
   more_links: Str = "",
   more_candidates: Str = "",
 ) -> Reply {
-  send_form(
-    client,
-    "/studies",
-    "Ring",
-    [
-      ("topology", "from,to,cost\n1,2,1\n2,3,1\n1,4,2\n3,4,2\n3,5,1\n{more_links}"),
-      ("sources", "set,router\ntv,1\n"),
-      ("receivers", "set,router\ntv,3\ntv,5\n"),
-      ("candidates", "candidate,router\ncore,2\nedge,4\npair,2\npair,4\n{more_candidates}"),
-    ],
-    outages,
-  )
+  (links, placements) = ("{ring}{more_links}", "{ring_candidates}{more_candidates}")
+  send_form(client, "/studies", "Ring", ring_files(links, placements), outages)
 }
 
 test "every reply shows a study's outages, which don't change its first two downloads"
@@ -743,6 +745,137 @@ test "a study's outages go when it's deleted, or its campus leaves" with scenari
     expect north.get("{path}/resilience.csv").status() == 404
     expect north.delete("/me").status() == 204
     expect becomes_true(1m, () => count_stored_rows() == 0)
+  })
+}
+
+fn send_changes(
+  client: TestClient,
+  study: Str,
+  changes: Str,
+  others: [(Str, Str)] = [],
+  outages: Str? = none,
+) -> Reply {
+  file = "from,to,cost\n{changes}"
+  send_form(client, "{study}/rerun", none, others + [("link_changes", file[..])], outages)
+}
+
+fn ranks(client: TestClient, study: Str) -> List<Text> {
+  copy sheet(client, "{study}/ranking.csv")[1..]
+}
+
+test "a rerun sets a link's cost, in place of every earlier line, and leaves the base as it was"
+    with scenarios {
+  with_server(() => {
+    north = sign_up("north")
+    base = finished(north, add_ring(north, none, each("", "1,2,3\n")))
+    changed = finished(north, send_changes(north, base, each("1,2,9", "1,2,12\n1,2,9")))
+    expect ranks(north, changed) == [
+      "1,edge,reachable,1.0000,9,0", "2,core,reachable,1.5000,13,0", "3,pair,reachable,1.5000,13,0",
+    ]
+    expect ranks(north, base) == [
+      "1,core,reachable,1.0000,5,0", "2,pair,reachable,1.0000,5,0", "3,edge,reachable,2.0000,9,0",
+    ]
+  })
+}
+
+test "link changes add up, even once the base is deleted and the server restarts" with scenarios {
+  with_server(() => {
+    north = sign_up("north")
+    base = finished(north, add_ring(north, none))
+    first = finished(north, send_changes(north, base, "1,2,9"))
+    expect north.delete(base).status() == 204
+    kill()
+    start([])
+
+    second = finished(north, send_changes(north, first, "1,4,20"))
+    third = finished(north, send_form(north, "{second}/rerun", "Fall", []))
+    for study in [second, third] {
+      expect ranks(north, study) == [
+        "1,core,reachable,1.0000,21,0",
+        "2,pair,reachable,1.0000,21,0",
+        "3,edge,reachable,1.4000,29,0",
+      ]
+    }
+  })
+}
+
+fn outage_names(client: TestClient, study: Str) -> List<Text> {
+  sheet(client, "{study}/outages.csv")[1..].map(line => csv.rows(line, ',')[0][1])
+}
+
+test "a rerun removes a link, and keeps the router that's left with none" with scenarios {
+  with_server(() => {
+    north = sign_up("north")
+    base = finished(north, add_ring(north, none))
+    changed = finished(north, send_changes(north, base, "5,3,", outages: "all"))
+    expect ranks(north, changed)
+      == ["1,core,unreachable,,,1", "2,edge,unreachable,,,1", "3,pair,unreachable,,,1"]
+    expect outage_names(north, changed) == [
+      "link-1-2", "link-1-4", "link-2-3", "link-3-4", "router-1", "router-2", "router-3",
+      "router-4", "router-5",
+    ]
+  })
+}
+
+test "a rerun adds a link to a new router, which its other files may name" with scenarios {
+  with_server(() => {
+    north = sign_up("north")
+    base = finished(north, add_ring(north, none))
+    accepted = send_changes(north, base, "4,6,1", [("receivers", "set,router\ntv,3\ntv,5\ntv,6")])
+    changed = finished(north, accepted)
+    expect ranks(north, changed) == [
+      "1,pair,reachable,1.0000,8,0", "2,core,reachable,1.6667,10,0", "3,edge,reachable,2.0000,12,0",
+    ]
+    expect sheet(north, "{changed}/receivers.csv").last() == "pair,tv,1,6,routed,4,3,3,1.0000"
+  })
+}
+
+test "a rerun moves a link, with its lines in either order" with scenarios {
+  with_server(() => {
+    north = sign_up("north")
+    base = finished(north, add_ring(north, none))
+    changes = each("3,5,\n4,5,1", "4,5,1\n3,5,")
+    changed = finished(north, send_changes(north, base, changes, outages: "links"))
+    expect ranks(north, changed) == [
+      "1,pair,reachable,1.0000,5,0", "2,core,reachable,1.6667,7,0", "3,edge,reachable,2.0000,7,0",
+    ]
+    expect outage_names(north, changed)
+      == ["link-1-2", "link-1-4", "link-2-3", "link-3-4", "link-4-5"]
+    expect sheet(north, "{changed}/resilience.csv")[1..] == [
+      "1,pair,reachable,0,1.5000,link-1-2",
+      "2,core,reachable,0,3.0000,link-1-2",
+      "3,edge,reachable,0,3.0000,link-1-4",
+    ]
+  })
+}
+
+test "link changes that can't be made are refused, and nothing is saved" with scenarios {
+  with_server(() => {
+    north = sign_up("north")
+    base = finished(north, add_ring(north, none))
+    listed = north.get("/studies").body
+    first_upload = ring_files() + [("link_changes", "from,to,cost\n1,2,9")]
+    for (refused, field) in [
+      (send_changes(north, base, "1,3,"), "link_changes"),
+      (send_changes(north, base, "2,2,5"), "link_changes"),
+      (send_changes(north, base, "9,,"), "link_changes"),
+      (send_changes(north, base, "1,2,\n1,2,5"), "link_changes"),
+      (send_changes(north, base, ""), "link_changes"),
+      (send_changes(north, base, "1,2,9", ring_files()[..1]), "link_changes"),
+      (send_form(north, "/studies", "Ring", first_upload), "link_changes"),
+      (send_changes(north, base, "1,2,0"), "link_changes.cost"),
+      (send_changes(north, base, "1,2,9\n2,1,5"), "topology"),
+    ] {
+      expect refused.status() == 400 and refused.text_at("field") == field
+    }
+
+    expect send_changes(north, base, "1,2,9\n1,3,").text_at("message")
+      == "link_changes: the earlier study has no link between 1 and 3 to remove, on line 3"
+
+    // A refusal would tell another campus which links the study has.
+    expect send_changes(sign_up("south"), base, each("1,2,", "1,3,")).status() == 404
+    expect north.get("/studies").body == listed
+    expect count_stored_rows() == 3 and count_jobs() == 0
   })
 }
 

@@ -8,6 +8,9 @@ import server/scenarios {
   stored_rows, wait,
 }
 import server/two_worlds
+import ./input_files
+import ./model
+import ./plan { Topology }
 
 fn with_server(scenario: fn()) { scenarios.run(main, scenario) }
 
@@ -879,6 +882,73 @@ test "link changes that can't be made are refused, and nothing is saved" with sc
   })
 }
 
+// Lists the routers and links backward, which mustn't matter.
+fn as_file(edited: Topology) -> Text {
+  lines = edited.routers.map(router => "{router},,")
+    + edited.links.map(link => "{link.from},{link.to},{link.cost}")
+  "from,to,cost\n{lines.reversed().join("\n")}"
+}
+
+fn every_download(client: TestClient, study: Str) -> List<Text> {
+  var names: List<Text> = ["ranking.csv", "resilience.csv"]
+  for candidate in ["core", "edge", "pair"] {
+    names += ["outages.csv?candidate={candidate}", "receivers.csv?candidate={candidate}"]
+  }
+
+  names += outage_names(client, study).map(outage => "receivers.csv?outage={outage}")
+  names.flat_map(name => sheet(client, "{study}/{name}"))
+}
+
+test "a chain of drawn link changes has the downloads of a topology that's edited by hand"
+    with scenarios {
+  set_time_limit(2m)
+  with_server(() => {
+    north = sign_up("north")
+    var study = finished(north, add_ring(north, "all")), links = input_files.topology(ring)
+    var compared = 0
+    for seed in 0..20 {
+      edits = model.any_edits(u32(seed), links)
+      lines = edits.map(((from, to, cost)) => "{from},{to},{cost.map(it => "{it}") else ""}")
+      accepted = send_changes(north, study, lines.join("\n"))
+      edited = model.edited_by_hand(links, edits)
+      if edited is some(by_hand) and model.disagreements(by_hand).is_empty() {
+        file = as_file(by_hand)
+        uploaded = finished(north, send_form(north, "/studies", "Ring", ring_files(file), "all"))
+        study = finished(north, accepted)
+        expect every_download(north, study) == every_download(north, uploaded)
+        links = by_hand
+        compared += 1
+      } else {
+        expect accepted.status() == 400
+        expect accepted.text_at("field") == if edited is none { "link_changes" } else { "topology" }
+      }
+    }
+
+    expect 8 <= compared < 20
+  })
+}
+
+test "reruns that change one study at the same time, while it's deleted, each get their own changes"
+    with scenarios {
+  with_server(() => {
+    north = sign_up("north")
+    base = finished(north, add_ring(north, none))
+    cases = [("1,2,2", 7), ("2,3,", 13), ("3,5,4", 8)]
+    replies = simulate(only: [], () => tasks.map_index(4, i => {
+      if i == 3 { north.delete(base) } else { send_changes(north, base, cases[i].0) }
+    }))
+
+    expect replies[3].status() == 204
+    for i, (_, total_cost) in cases {
+      if replies[i].status() == 404 { continue }
+      rows = ranks(north, finished(north, replies[i])).map(line => csv.rows(line, ',')[0])
+      expect rows.first_where(row => row[1] == "core") is some(core) and core[4] == "{total_cost}"
+    }
+
+    expect count_stored_rows() == 3 * replies.count(reply => reply.status() == 202)
+  })
+}
+
 fn set_up_customer(name: Str) -> Customer {
   (owner, spare) = (sign_up(name), log_in(name))
   path = finished(owner, add_study(owner, "{name}'s core", "{name},1", outages: "all"))
@@ -886,6 +956,7 @@ fn set_up_customer(name: Str) -> Customer {
   _ = owner.get("{path}/receivers.csv?outage=link-1-2")
   _ = owner.get("{path}/receivers.csv?candidate={name}")
   _ = finished(owner, send_form(owner, "{path}/rerun", "{name}'s rerun", [("topology", topology)]))
+  _ = finished(owner, send_changes(owner, path, "1,4,\n4,9,1"))
   Customer { people: [owner], leavers: [(spare, spare.new_request("POST", "/logout", ""))] }
 }
 

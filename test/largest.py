@@ -59,10 +59,12 @@ def main():
         assert timed("refused outages", lambda: refusal_of(north, "/studies", large, "links"))["field"] == "outages"
         first = timed("upload", lambda: upload(north, "/studies", large, "none"))
         backlog = [upload(north, first + "/rerun", {"topology": large["topology"]}) for _ in range(4)]
+        changes = {"link_changes": large["topology"]}
+        backlog.append(timed("a change to every link", lambda: upload(north, first + "/rerun", changes)))
 
         timed("a small study beside a backlog", lambda: wait_for(south, upload(south, "/studies", small)))
         statuses = [study["status"] for study in json.loads(call("GET", "/studies", north))["studies"]]
-        assert statuses == ["queued"] * 5, "South's study waited for one of North's"
+        assert statuses == ["queued"] * 6, "South's study waited for one of North's"
 
         for path in backlog[1:]:
             call("DELETE", path, north)

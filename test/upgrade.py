@@ -48,16 +48,19 @@ def main():
                 "message": "topology: 1 to 2 costs 2, but 2 to 1 costs 100, and 1 pair disagrees in all. "
                 "Make the two costs equal, or write parallel links with their routers in the same order",
             }
+            assert refusal_of(north, path + "/rerun", {"link_changes": [BASE[0], (1, 3, 9)]})["field"] == "topology"
         assert json.loads(call("GET", "/studies", north))["studies"] == STUDIES
 
         mended = upload(north, first + "/rerun", {"topology": BASE})
         check_downloads(north, mended)
+        changed = upload(north, first + "/rerun", {"link_changes": [BASE[0], (1, 2, 2)]})
+        check_downloads(north, changed)
 
         server.kill()
         server.wait()
         server = start()
-        assert json.loads(call("GET", "/studies", north))["studies"][1:] == STUDIES
-        for path in [first, queued, mended]:
+        assert json.loads(call("GET", "/studies", north))["studies"][2:] == STUDIES
+        for path in [first, queued, mended, changed]:
             check_downloads(north, path)
             call("DELETE", path, north)
     finally:

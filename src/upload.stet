@@ -29,6 +29,10 @@ pub fn scope(form: Form) -> Scope? {
 // A rerun passes the `earlier` plan, which stands in for each file that the form leaves out.
 pub fn plan_in(form: Form, asked: Scope, earlier: Plan? = none) -> Plan {
   claim if succeeds { directions.nothing_is_undercut(result.topology.links) }
+  claim if succeeds and form.file("link_changes") is some(file) {
+    earlier is some(base)
+      and result.topology == link_changes.apply(base.topology, input_files.changes(file.content))
+  }
 
   check_parts(form)
   topology = changed_topology(form, earlier)

@@ -56,7 +56,7 @@ The ranking is:
 | `GET /studies/:id/receivers.csv` | The RP, costs and stretch of each source and receiver pair, for `?candidate=NAME` or else the best one. With `?outage=NAME`, it's under that outage |
 | `GET /studies/:id/resilience.csv` | The candidates, by how they survive the outages |
 | `GET /studies/:id/outages.csv` | What each outage does to `?candidate=NAME`, or else to the best one in ranking.csv |
-| `POST /studies/:id/rerun` | Queues a new study. Its form has only the files and fields that have changed |
+| `POST /studies/:id/rerun` | Queues a new study. Its form has only the files and fields that have changed, and may have `link_changes` in place of `topology` |
 | `DELETE /studies/:id` | Deletes a study, even one that's queued |
 | `GET /healthz` | Says whether the server is ready |
 
@@ -72,6 +72,7 @@ to 100 bytes.
 | File | Columns | A line is | Most lines |
 |-|-|-|-:|
 | `topology` | `from,to,cost` | A two-way link that costs 1 to 16,777,215, or, as in `9,,`, a router with no links | 50,000 |
+| `link_changes` | `from,to,cost` | In a rerun, a link to set or add, or, as in `1,2,`, one to remove | 50,000 |
 | `sources` | `set,router` | A router that sends to all of that set's receivers | 1,000 |
 | `receivers` | `set,router` | A router that receives that set's traffic | 100,000 |
 | `candidates` | `candidate,router` | A placement. Lines that share a name make an anycast set | 2,000 |
@@ -80,10 +81,47 @@ to 100 bytes.
 the cheapest line from one router to another differs from the cheapest line back, as with `1,2,2`
 and `2,1,100`, the upload or rerun gets 400. Make the two costs equal, or write parallel links with
 their routers in the same order. A study that was accepted before this rule keeps its results, which
-use the cheaper cost both ways, but rerunning it takes a mended topology.
+use the cheaper cost both ways, but rerunning it takes a mended topology, or `link_changes`
+that mend it.
 
 A study may have 10,000 routers, 100,000 source and receiver pairs, 100 members in an anycast set
 and a form of 16 MiB. The largest takes 12 to 30 seconds, without outages. A campus may keep 500 studies.
+
+## Changing a few links
+
+A rerun's `link_changes` edits the earlier study's topology, and the order of its lines doesn't matter.
+- Where it names two routers, in either order, its lines take the place of **all** earlier lines
+  between them. So `1,2,9` sets that link's cost, and several lines make parallel links.
+- If the two had no link, it's added, along with any router that's new.
+- A line with an empty cost removes the link. Both routers stay, even with no links.
+
+example/link-changes.csv makes one link dearer, joins the annex to the campus, and removes a link:
+
+    from,to,cost
+    2,3,50
+    9,1,2
+    4,5,
+
+Going on from the commands above:
+
+    ID=$(api /studies/$ID/rerun -F link_changes=@example/link-changes.csv | field id)
+    sleep 1; api /studies/$ID/ranking.csv
+
+The ranking is now:
+
+    rank,candidate,status,worst_stretch,total_cost,cut_off_pairs
+    1,core-pair,reachable,1.0000,40,0
+    2,annex,reachable,1.2000,48,0
+    3,library,reachable,2.0000,60,0
+    4,dorms,reachable,3.0000,80,0
+
+The new study can itself be rerun, with more changes or without. These get 400 on `link_changes`:
+- A line that doesn't have two different routers.
+- Removing a link that the earlier study doesn't have, or one that the file also gives a cost.
+- Sending the file with `topology`, or in a first upload.
+- Changes that leave over 10,000 routers or 50,000 links.
+
+Changes that leave two directions disagreeing get 400 on `topology`.
 
 ## Outages
 
@@ -165,7 +203,19 @@ before the results are saved, or laid out as CSV.
   the cheapest cost each way. It finds none exactly when no line, used backward, is cheaper than all
   the lines that the file gives for that direction.
 - Reading an upload's or a rerun's form never gives a plan that has such a pair, even if the rerun
-  keeps its topology. The refusal's status and words are only tested.
+  keeps its topology or changes a few links. The refusal's status and words are only tested.
+
+**Proved of link changes,** once their file has been read:
+- Two routers that the file doesn't name together have exactly the lines that they had, and two that
+  it does have exactly the file's lines with a cost, whatever the order of the file.
+- The new topology has each earlier router and each end of a new link once, and no other router.
+- Changes are refused only if they remove a link that isn't there or that they also give a cost, or
+  leave too many routers or links, and those always are.
+- When a rerun's form has the file, the plan that's read from it has that changed topology.
+
+That the rerun starts from the study that was named, and saves that plan, is only tested. So are
+the refusals' status, words and line numbers. Its downloads are compared with those of an upload
+that was edited by hand, on drawn changes.
 
 **Proved of every route and job,** and also checked at each change:
 - A campus changes only its own rows.
@@ -196,7 +246,8 @@ study if its two directions disagree, and a stored plan is still consistent when
 saved results of outages have each of the study's outages in order, and each of its candidates once.
 
 **Only tested:**
-- Reading the files and `outages`, their limits, and what a rerun keeps.
+- Reading the files and `outages`, their limits, which files may be sent together, and what a rerun
+  keeps.
 - That a study within the limit on outages takes about a minute. slow/outage_limit.py times four.
 - Writing the sheets. Every cell under the headers is compared with a slow model on drawn plans,
   including those with pairs cut off, and ranking.csv is compared with receivers.csv.

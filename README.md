@@ -167,7 +167,7 @@ make 945,630,000 steps, and take about 25 seconds.
 **Proved of a ranking,** starting from a study's plan, which is its four files once they've been read:
 - A plan names only routers that are in its topology, each of its sets has both sources and
   receivers, and it has a candidate. Files that agree in that way make a plan, though an upload
-  still refuses one that's over a limit.
+  still refuses one that's over a limit, or whose directions disagree.
 - Each source is paired exactly once with each receiver of its set, and with no other.
 - A shortest cost is that of the cheapest chain of links, and is missing only if there's no chain.
 - A receiver uses its nearest member, with equal costs going to the lower router number, and is
@@ -200,22 +200,25 @@ before the results are saved, or laid out as CSV.
 
 **Proved of a topology's directions,** once its file has been read:
 - The search for routers that disagree finds every such pair once and no others, lowest first, with
-  the cheapest cost each way. It finds none exactly when no line, used backward, is cheaper than all
-  the lines that the file gives for that direction.
+  the cheapest cost each way.
+- If it finds none, then using a line backward never costs less than the cheapest line that the file
+  gives for that direction.
 - Reading an upload's or a rerun's form never gives a plan that has such a pair, even if the rerun
   keeps its topology or changes a few links. The refusal's status and words are only tested.
 
 **Proved of link changes,** once their file has been read:
-- Two routers that the file doesn't name together have exactly the lines that they had, and two that
-  it does have exactly the file's lines with a cost, whatever the order of the file.
+- A link that the file doesn't name is exactly as it was. One that it names has just the file's lines
+  that give a cost. The order of the file makes no difference.
 - The new topology has each earlier router and each end of a new link once, and no other router.
-- Changes are refused only if they remove a link that isn't there or that they also give a cost, or
-  leave too many routers or links, and those always are.
-- When a rerun's form has the file, the plan that's read from it has that changed topology.
+- Changes are refused if they remove a link that isn't there, remove one that they also give a cost,
+  or leave too many routers or links.
+- Any other changes give a new topology. The rerun can still be refused after that, as when two
+  directions now disagree, or the study is now too large for its outages.
+- If the rerun's form is accepted, the plan that's read from it has that new topology.
 
-That the rerun starts from the study that was named, and saves that plan, is only tested. So are
-the refusals' status, words and line numbers. Its downloads are compared with those of an upload
-that was edited by hand, on drawn changes.
+It's only tested that a valid rerun is accepted, starts from the study that was named, and saves that
+plan. So are the refusals' status, words and line numbers, and that the downloads match those of a
+topology that was edited by hand.
 
 **Proved of every route and job,** and also checked at each change:
 - A campus changes only its own rows.

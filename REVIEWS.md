@@ -60,3 +60,63 @@ Each of these was tried, and could mislead or hold up a team. The base is the ti
 - A second server on the same data, which is refused, as is a log with a changed bit. A log that's
   cut short keeps what came before the cut, and the server says what it dropped.
 - README.md's commands, which print what it shows.
+
+## 2027-01-07, second review, at d2b96f5
+
+The code is the same as in the review above, so its bug is still open, and wasn't tried again.
+
+### Bug: with the memory that README.md advises, a restart leaves accepted studies queued
+**Input.** Start the server with `STET_MEMORY=1536M`, which is what README.md allows for a campus
+that keeps 500 large studies. One campus uploads `largest_study()` from test/helpers.py, with no
+outages, and waits for it. It reruns that 499 times, one request after another, and each gets 202.
+A minute or two later, stop the server and start it again with the same setting.
+
+**Right answer.** The studies go on finishing, about two every 25 s as they did before the restart,
+and the finished ones download. NOTES.md's rule 6 says that an accepted study gets its results, even
+after a crash. The campus is within its quota, and the server has the memory that README.md asks for.
+
+**What happened.** No study finished after the restart, and every request for the first study's
+receivers.csv got 503. Its ranking.csv still came. The workers kept starting studies, and the log
+says of each `the study was stopped`.
+
+| Stopped by | Done before | Still `queued` after |
+|-|-:|-|
+| SIGKILL | 11 | 489, for 90 s, and for six minutes after another restart |
+| SIGTERM | 7 | 493, for the 150 s that it was watched |
+
+At startup the log gives 1,108 MB in use, which is 2.2 MB a study where README.md says about 1.3 MB.
+Memory was tight before the restart too, when 2 of 8 such downloads got 503 in the first run. No study
+was lost, and with `STET_MEMORY=2G` the same data ran and downloaded again. 500 finished studies with
+the same topology and as many pairs, but 10 sources, 5 candidates and short names, were fine at 1536M.
+
+### For the owner to decide
+Each of these was tried. The base is the ticket's.
+- **After a restart with full memory, nobody can log in.** At 1536M, two campuses kept 839 of those
+  lighter studies, and the next got 507. Logging in still worked until a clean restart. Then it got
+  503, or in another run 507, even for a third campus that had only the base. Deleting studies frees
+  memory, but takes a token from before. Deleting 30 wasn't enough, and 40 was, as was a restart at
+  2G. README.md warns that memory can be filled, but not of this.
+- **Ditto marks in an ignored column drop a line with no warning.** Under `from,to,cost,note`, the
+  lines `3,4,2,"` and `1,2,1,"` are one line of valid CSV. So the base lost its link 1-2, and `edge`
+  came first in place of `core`. A file that's typed by hand could have them.
+- **A `link_changes` file that's cut short can remove a link.** `1,2,9` cut to `1,2,` is accepted as
+  a removal, and no reply says what was changed. Likewise, `1,2,1,000` under `from,to,cost,note` is
+  a cost of 1.
+- **A different upload under a used `idempotency-key` gets 409 `already_done`,** though it was never
+  saved. NOTES.md allows that. A true repeat of a rerun gets 404 in place of 409 once its base has been
+  deleted, though that rerun was saved.
+- **A campus has only 20 sessions,** and another login ends the one that was used least recently. Its
+  people share the account, so a script that logs in at each run can sign the others out. Neither
+  README.md nor NOTES.md says so.
+
+### Tried, with nothing wrong
+- 20 kills during 2,131 reruns and their deletions, some while the log was being rewritten. No kept
+  study was lost, no deleted one came back, and all 238 that were left had the right ranking.
+- The data folder moved, replaced and removed while in use, and reached through a link. A log that
+  couldn't grow, and then could. Each upload was either refused or kept.
+- 400 reruns of the largest study at once, and 40 stalled uploads, beside another campus. Deleting
+  an account with 400 large studies queued, which freed its memory and disk.
+- A chain of 10,000 routers at the highest cost, whose totals were exact. Router numbers that look
+  like IPv4 addresses, or are multiples of 2^18, which took about as long as drawn ones.
+- A 41 MB receivers.csv, 1.4 million scores with large numbers, and 1,000 long set names with outages.
+- 21 ways to write a cost, and about 35 odd headers, forms, queries and ids.

@@ -1,9 +1,7 @@
 # Notes
 
 ## Open questions
-- Which field should a rerun be refused on when its own `link_changes` disagree, as `1,2,9` and
-  `2,1,5` do? The ticket's list of refusals leaves this out. Rule 10 still refuses it, and for now on
-  `topology`, like every other rerun whose topology disagrees.
+None.
 
 ## Rules that must always hold
 1. A receiver's stretch is its cost through the rendezvous point over its shortest-path cost, and
@@ -58,7 +56,8 @@
   way, how many pairs disagree and how to mend the file. That pair has the lowest router number, and
   then the lowest other number. This refusal comes before any about the other three files.
 - Directions are compared once any `link_changes` are made. So the changes can mend a study from
-  before rule 10, and are refused if they leave a pair that disagrees.
+  before rule 10, and are refused on `topology` if they leave a pair that disagrees, even among
+  their own lines.
 - Changes that leave over 10,000 routers, or over 50,000 lines that are links, get 400 on
   `link_changes`. A router that's left with no links doesn't count as a line.
 - Removing a link twice in one file counts once. A line from a router to itself can't be changed or

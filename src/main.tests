@@ -949,6 +949,47 @@ test "reruns that change one study at the same time, while it's deleted, each ge
   })
 }
 
+const ring_ranks: List<Text> = [
+  "1,core,reachable,1.0000,5,0", "2,pair,reachable,1.0000,5,0", "3,edge,reachable,2.0000,9,0",
+]
+
+fn expect_line_break(refused: Reply, file: Str, line: Int) {
+  expect refused.status() == 400 and refused.text_at("field") == file
+  expect refused.text_at("message")
+    == "{file}: a quote begins a cell that has a line break, on line {line}"
+}
+
+test "ditto marks in a topology are refused, unless they're quoted as a spreadsheet saves them"
+    with scenarios {
+  with_server(() => {
+    north = sign_up("north")
+    typed = "from,to,cost,note\n2,3,1,fibre\n3,4,2,\"\n1,2,1,\"\n1,4,2,copper\n3,5,1,copper\n"
+    expect_line_break(send_form(north, "/studies", "Ring", ring_files(typed)), "topology", 3)
+    expect count_stored_rows() == 0 and count_jobs() == 0
+
+    saved = typed.replace(`"`, `""""`)
+    path = finished(north, send_form(north, "/studies", "Ring", ring_files(saved)))
+    expect ranks(north, path) == ring_ranks
+  })
+}
+
+test "ditto marks in a rerun's files are refused" with scenarios {
+  with_server(() => {
+    north = sign_up("north")
+    base = finished(north, add_ring(north, none))
+    for (file, text) in [
+      ("candidates", "candidate,router,note\nedge,4,\"\ncore,2,\"\npair,2,x"),
+      ("sources", "set,router,note\ntv,1,\"\ntv,2,\""),
+      ("receivers", "set,router,note\ntv,5,\"\ntv,3,\""),
+      ("link_changes", "from,to,note,cost\n3,5,\",1\n1,2,\",9"),
+    ] {
+      expect_line_break(send_form(north, "{base}/rerun", none, [(file, text)]), file, 2)
+    }
+
+    expect count_stored_rows() == 3 and count_jobs() == 0
+  })
+}
+
 fn set_up_customer(name: Str) -> Customer {
   (owner, spare) = (sign_up(name), log_in(name))
   path = finished(owner, add_study(owner, "{name}'s core", "{name},1", outages: "all"))

@@ -96,3 +96,65 @@ test "any bytes are read or get a 400" (bytes: List<u8>) {
   _ = changes(concat(["from,to,cost\n", bytes])) catch e { expect e.status == 400 }
   _ = sources(concat(["set,router\n", bytes])) catch e { expect e.status == 400 }
 }
+
+// What may be typed in a column that's ignored. Only the first two are whole cells.
+const notes: List<Text> = ["fibre", `"a, ""b"""`, `"`, `"a`, `a"`]
+
+// The file has the columns of all five kinds, and its notes are first, in the middle or last.
+test "a file is refused or has every line read, whatever its notes are" {
+  typed = [each(notes), each(notes), each(notes), each(notes)]
+  column = each(0, 3, 6)
+  lines = List.filled_by(typed.size, i => {
+    var cells: List<Text> = if i == 0 {
+      ["from", "to", "cost", "set", "candidate", "router"]
+    } else {
+      ["0", "{i}", "1", "tv", "rp", "{i}"]
+    }
+
+    cells.insert(column, typed[i])
+    cells.join(",")
+  })
+
+  file = lines.join(each("\n", "\r\n"))
+  are_whole = typed.all(note => notes[..2].has(note))
+  expect lines_read(file) == List.filled(5, if are_whole { some(3) } else { none })
+}
+
+// Reads the file as each of the five kinds. Returns how many lines each found, or none for a 400.
+fn lines_read(file: Str) -> List<Size?> {
+  [
+    unless_refused(() => topology(file).links.size),
+    unless_refused(() => changes(file).size),
+    unless_refused(() => sources(file)[0].routers.size),
+    unless_refused(() => receivers(file)[0].routers.size),
+    unless_refused(() => candidates(file)[0].routers.size),
+  ]
+}
+
+fn unless_refused(count: fn() -> Size fails error.Error) -> Size? {
+  count() catch error.Error { status: 400, .. } { return none }
+}
+
+// Line 2 is blank, and line 4 has only empty cells.
+test "a line break in any cell is refused, with the line where that cell begins" {
+  (row, column) = (each(0..4), each(0..3))
+  var rows: List<List<Text>> = [
+    ["candidate", "router", "note"],
+    ["rp", "1", `"a ""b"""`],
+    ["", "", ""],
+    ["rp", "2", ""],
+  ]
+
+  cell = rows[row][column].replace(`"`, "")
+  rows[row][column] = "\"{cell}{each("\n", "\r\n", "\r", "\"\"\n\n")}{each("\"", "\"x", "\",", "")}"
+  lines = rows.map(cells => cells.join(","))
+  file = "{each("", "\u{feff}")}{lines[0]}\n\n{lines[1..].join("\r\n")}"
+  expect candidates_problem(file)
+    == "a quote begins a cell that has a line break, on line {[1, 3, 4, 5][row]}"
+}
+
+test "a quote that's out of place within its line is refused as that" {
+  expect candidates_problem("candidate,router,note\nrp,1,19\" rack\nrp,2,19\" rack\n")
+    == "an unquoted cell contains a quote, on line 2"
+  expect candidates_problem("candidate,router,note\nrp,1,\"") == "a quote isn't closed, on line 2"
+}

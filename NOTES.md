@@ -35,6 +35,8 @@ None.
 17. In a rerun with `link_changes`, a link that the file doesn't name is exactly as it was, and one
     that it names has only the file's lines. No router is dropped.
 18. That rerun's downloads are those of a topology edited in that way by hand.
+19. A line of a file is never swallowed by another, so no cell of an uploaded file has a line break.
+    A stored study whose names have one still opens, downloads and reruns.
 
 ## Other rules
 - The path through an anycast set runs from the source to the receiver's nearest member, and on to
@@ -66,6 +68,8 @@ None.
 - An upload is refused if it names a router that isn't in the topology, or a set that lacks sources
   or receivers, since that's most likely a typo. That includes the files that a rerun keeps, so a
   router that loses its last link stays in a new `topology` as a line such as `9,,`.
+- A line break is an LF or a CR. A file with one in a cell is refused for that, whatever else is wrong
+  with its lines.
 - A form with a file or a field that isn't a study's is refused, and so is a file that's sent as text.
 - `outages` is `none`, `links` or `all`, in lower case and with no spaces. A bad value is refused
   before the files are read, and a study that's too large for its outages after they've passed.

@@ -69,6 +69,10 @@ Each is UTF-8 CSV with a header. It may have up to 100 columns, no two with the 
 that aren't listed here are ignored. A router is a number from 0 to 4,294,967,295, and a name has up
 to 100 bytes.
 
+**No cell may have a line break,** even in a column that's ignored, since a ditto mark (`"`) on two
+lines looks just like one, and would swallow a line. The file gets 400, with the line where that cell
+begins. Write a ditto mark as `""""`, as a spreadsheet saves it.
+
 | File | Columns | A line is | Most lines |
 |-|-|-|-:|
 | `topology` | `from,to,cost` | A two-way link that costs 1 to 16,777,215, or, as in `9,,`, a router with no links | 50,000 |

@@ -70,6 +70,10 @@ const max_columns = 100
 // Returns each line under the header, with its number. There's at least one.
 fn lines_of<T: csv.Csv + Owned>(file: [u8], max_lines: Int) -> List<(Int, T)> {
   text = file.utf8() else fail error.bad_request("isn't UTF-8 text")
+  if first_broken_cell(text) is some(line) {
+    fail error.bad_request("a quote begins a cell that has a line break, on line {line}")
+  }
+
   var lines = List<(Int, T)>()
   {
     var reader = csv.named_reader(text, ',', max_cells: max_columns)
@@ -92,4 +96,27 @@ fn lines_of<T: csv.Csv + Owned>(file: [u8], max_lines: Int) -> List<(Int, T)> {
   }
 
   lines
+}
+
+// After a closing quote, another is the second of a doubled one, and the cell goes on.
+type Quoting = may_open | open | unquoted
+
+// Returns the line on which the first cell with a line break begins. CSV allows such a cell, but
+// two ditto marks make one too, which swallows the lines between them. This comes before the file
+// is parsed, since the parser may only find fault with a later line.
+fn first_broken_cell(text: Str) -> Int? {
+  var line = 1, quoting = Quoting.may_open
+  for byte in text.trim_prefix("\u{feff}").bytes {
+    quoting = match (quoting, byte) {
+      (:open, '\n' | '\r') => return line
+      (:open, '"') => :may_open
+      (:open, _) | (:may_open, '"') => :open
+      (_, ',' | '\n') => :may_open
+      _ => :unquoted
+    }
+
+    if byte == '\n' { line += 1 }
+  }
+
+  none
 }

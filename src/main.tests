@@ -990,6 +990,34 @@ test "ditto marks in a rerun's files are refused" with scenarios {
   })
 }
 
+fn expect_unknown_parameter(refused: Reply, name: Str) {
+  expect refused.status() == 400 and refused.text_at("error") == "bad_request"
+  expect refused.text_at("field") == name
+}
+
+test "a misspelt query is refused, and one that's right or blank gives its sheet" with scenarios {
+  with_server(() => {
+    north = sign_up("north")
+    path = finished(north, add_ring(north, "all"))
+    for (download, name) in [
+      ("receivers.csv?outages=link-1-2", "outages"),
+      ("receivers.csv?canddate=edge", "canddate"),
+      ("receivers.csv?Candidate=edge", "Candidate"),
+      ("receivers.csv?candidate=edge&outages=", "outages"),
+      ("ranking.csv?outage=router-2", "outage"),
+      ("resilience.csv?candidate=edge", "candidate"),
+      ("outages.csv?candidate=edge&outage=router-2", "outage"),
+    ] {
+      expect_unknown_parameter(north.get("{path}/{download}"), name)
+    }
+
+    expect sheet(north, "{path}/receivers.csv?outage=link-1-2")[1..]
+      == ["core,tv,1,3,routed,2,6,4,1.5000", "core,tv,1,5,routed,2,7,5,1.4000"]
+    expect sheet(north, "{path}/receivers.csv?candidate=&outage=")[1..]
+      == ["core,tv,1,3,routed,2,2,2,1.0000", "core,tv,1,5,routed,2,3,3,1.0000"]
+  })
+}
+
 fn set_up_customer(name: Str) -> Customer {
   (owner, spare) = (sign_up(name), log_in(name))
   path = finished(owner, add_study(owner, "{name}'s core", "{name},1", outages: "all"))

@@ -1018,6 +1018,44 @@ test "a misspelt query is refused, and one that's right or blank gives its sheet
   })
 }
 
+// This finds each download by itself. None of these values is the one that's used by default.
+test "every part of a download's query changes its sheet, or is refused by name" with scenarios {
+  with_server(() => {
+    north = sign_up("north")
+    study = finished(north, add_ring(north, "all"))
+    downloads = scenarios.served_routes().filter(((_, path)) => path.ends_with(".csv"))
+    expect downloads.size >= 4
+    var taken = List<Text>()
+    for (_, pattern) in downloads {
+      path = pattern.replace("/studies/:id", study)
+      for (name, value) in [("candidate", "edge"), ("outage", "link-1-2")] {
+        reply = north.get("{path}?{name}={value}")
+        if reply.status() == 200 {
+          expect reply.body != north.get(path).body
+          expect north.get("{path}?&%{u8(name[0]).hex(2)}{name[1..]}={value}&").body == reply.body
+          expect_unknown_parameter(north.get("{path}?{name}=&{name}={value}"), name)
+          taken.push("{pattern.trim_prefix("/studies/:id/")}?{name}")
+        } else {
+          expect_unknown_parameter(reply, name)
+        }
+
+        before = if reply.status() == 200 { "{name}={value}&" } else { "" }
+        for typo in [name[1..], name.upper_ascii(), "{name}s", "{name} ", "{name}[]", "{name}é"] {
+          for rest in ["", "=", "={value}"] {
+            refused = north.get("{path}?{before}{typo.percent_encode()}{rest}")
+            expect_unknown_parameter(refused, typo)
+          }
+        }
+
+        expect north.get("{path}?{before}={value}").status() == 400
+      }
+    }
+
+    expect taken.sorted()
+      == ["outages.csv?candidate", "receivers.csv?candidate", "receivers.csv?outage"]
+  })
+}
+
 fn set_up_customer(name: Str) -> Customer {
   (owner, spare) = (sign_up(name), log_in(name))
   path = finished(owner, add_study(owner, "{name}'s core", "{name},1", outages: "all"))

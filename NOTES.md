@@ -37,6 +37,7 @@ None.
 18. That rerun's downloads are those of a topology edited in that way by hand.
 19. A line of a file is never swallowed by another, so no cell of an uploaded file has a line break.
     A stored study whose names have one still opens, downloads and reruns.
+20. A download never ignores part of its query.
 
 ## Other rules
 - The path through an anycast set runs from the source to the receiver's nearest member, and on to
@@ -83,6 +84,7 @@ None.
   `?outage=` is the intact network.
 - With `none`, resilience.csv and outages.csv get 404 even while the study is queued. An unknown
   candidate or outage gets 404 only once the study is done, and 409 until then.
+- A query parameter that a download doesn't take is refused before the study is looked up.
 - An upload that repeats an `idempotency-key` adds nothing, and gets 409 `already_done`.
 - Studies are listed newest first. A rerun has `rerun_of`, and outlasts the study that it names.
 - One account is one campus, which its people share, and anyone may sign up. So a team with two

@@ -60,6 +60,9 @@ The ranking is:
 | `DELETE /studies/:id` | Deletes a study, even one that's queued |
 | `GET /healthz` | Says whether the server is ready |
 
+A download takes only the query parameters that are shown for it, once each and in lower case. Any
+other gets 400, with its name as the `field`, even if it's blank.
+
 A pair's status is `routed`, `local` (on its source's own router), `receiver_cut_off` or
 `source_cut_off`, and under an outage it may be `lost`. A number that doesn't exist is an empty cell.
 

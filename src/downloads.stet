@@ -1,6 +1,7 @@
 // The routes that send a finished study's results as CSV.
 import csv
 import error
+import url
 import server/http { Request, Response, SignedIn }
 import server/sheets
 import server/verbs { Verbs }
@@ -25,7 +26,16 @@ pub fn add_routes(edit router: http.Router<Text>) {
   })
 }
 
+// The server library ignores a name that it doesn't know. A misspelt one would then give the wrong
+// sheet, and nothing in the sheet would show it.
+fn check_query(request: Request, takes: [Str]) {
+  query = request.target().cut('?').1 else return
+  stray = url.parse_query(query).first_where(it => not takes.has(it.name)) else return
+  fail error.with_field(error.bad_request("isn't a parameter of this download"), stray.name)
+}
+
 fn download_ranking(caller: SignedIn<Text>, request: Request, id: Str) -> Response {
+  check_query(request, [])
   database.read(request, state => {
     entries = access.viewer_for(caller).ranking(state, id)
     sheets.download("ranking.csv", reports.ranking_sheet(entries))
@@ -33,6 +43,7 @@ fn download_ranking(caller: SignedIn<Text>, request: Request, id: Str) -> Respon
 }
 
 fn download_resilience(caller: SignedIn<Text>, request: Request, id: Str) -> Response {
+  check_query(request, [])
   database.read(request, state => {
     survey = access.viewer_for(caller).survey(state, id)
     sheets.download("resilience.csv", reports.resilience_sheet(survey.standings))
@@ -53,6 +64,7 @@ fn place_of(entries: [Entry], candidate: Text?) -> Size {
 
 // These rows are stored, since working them out again could take as long as the whole study did.
 fn download_outages(caller: SignedIn<Text>, request: Request, id: Str, chosen: Chosen) -> Response {
+  check_query(request, ["candidate"])
   (survey, entries) = database.read(request, state => {
     viewer = access.viewer_for(caller)
     (viewer.survey(state, id), viewer.ranking(state, id))
@@ -75,6 +87,7 @@ fn download_receivers(
   id: Str,
   chosen: ChosenPairs,
 ) -> Response {
+  check_query(request, ["candidate", "outage"])
   (wanted, name, outage) = database.read(request, state => {
     viewer = access.viewer_for(caller)
     entries = viewer.ranking(state, id)

@@ -4,8 +4,10 @@ import heapq
 import io
 import json
 import os
+import pathlib
 import random
 import subprocess
+import tempfile
 import time
 import urllib.error
 import urllib.request
@@ -19,6 +21,36 @@ def start():
     return server
 
 
+class Server:
+    """The built server with this many MiB of memory, on data of its own. Use it in a `with`."""
+
+    def __init__(self, megabytes):
+        self.megabytes = megabytes
+        self.folder = tempfile.TemporaryDirectory(dir=".")
+        self.log_file = pathlib.Path(self.folder.name, "log")
+
+    def __enter__(self):
+        settings = dict(os.environ, STET_MEMORY=f"{self.megabytes}M", DATA=f"{self.folder.name}/data")
+        with self.log_file.open("a") as log:
+            self.process = subprocess.Popen([os.environ["PROGRAM"]], stdout=subprocess.PIPE, stderr=log, env=settings)
+        assert self.process.stdout.readline(), "the server didn't start: " + self.log_file.read_text()
+        return self
+
+    def restart(self):
+        self.process.kill()
+        self.process.wait()
+        self.__enter__()
+
+    def check_no_study_was_stopped(self):
+        retries = [line for line in self.log_file.read_text().splitlines() if "will be retried" in line]
+        assert not retries, retries[0]
+
+    def __exit__(self, *_):
+        self.process.kill()
+        self.process.wait()
+        self.folder.cleanup()
+
+
 def call(method, path, token=None, body=None, content_type="application/json"):
     headers = {"content-type": content_type} if body else {}
     if token:
@@ -28,9 +60,13 @@ def call(method, path, token=None, body=None, content_type="application/json"):
         return reply.read().decode("utf-8-sig")
 
 
-def join(name):
+def join(name, path="/join"):
     login = json.dumps({"name": name, "password": "a long password"}).encode()
-    return json.loads(call("POST", "/join", body=login))["token"]
+    return json.loads(call("POST", path, body=login))["token"]
+
+
+def log_in(name):
+    return join(name, "/login")
 
 
 def form(files, outages=None):
@@ -147,3 +183,24 @@ def largest_study():
     candidates = [("anycast", router) for router in members[:100]]
     candidates += [(f"rp{router}".ljust(100, "x"), router) for router in members[100:]]
     return links, sources, receivers, candidates
+
+
+def base_study():
+    """Returns the ring of src/main.tests."""
+    links = [(1, 2, 1), (2, 3, 1), (1, 4, 2), (3, 4, 2), (3, 5, 1)]
+    return links, [("tv", 1)], [("tv", 3), ("tv", 5)], [("core", 2), ("edge", 4), ("pair", 2), ("pair", 4)]
+
+
+def ring_study(routers, candidates):
+    """Returns a study that has many scores to keep, if it asks for outages."""
+    links = [(i, i % routers + 1, 1) for i in range(1, routers + 1)]
+    return links, [("tv", 1)], [("tv", min(100, routers))], [(f"c{i}", i % routers + 1) for i in range(candidates)]
+
+
+def broadcast_study(sets):
+    """Returns a study that's large but quick, in which every router receives every set."""
+    links = largest_study()[0]
+    routers = sorted({router for link in links for router in link[:2]})
+    sources = [(f"set{i}", routers[i]) for i in range(sets)]
+    receivers = [(name, router) for name, _ in sources for router in routers]
+    return links, sources, receivers, [(f"rp{i}", routers[-i]) for i in range(5)]

@@ -5,11 +5,10 @@ data_with_line_breaks/ has the log that commit d2a5883's server wrote, less its 
 the ring of src/main.tests with a line break in its set's name and in a candidate's, and it was
 ranked. A ring of 352 routers, with 2,000 candidates and all outages, was still queued.
 """
-import json
 import pathlib
 import shutil
 
-from helpers import call, download, start, upload, wait_for
+from helpers import download, log_in, start, upload, wait_for
 
 PATH = "/studies/06647e659c97501eefe0a4fd4bdc3a6f"
 
@@ -27,8 +26,7 @@ def main():
     shutil.copytree(pathlib.Path(__file__).parent / "data_with_line_breaks", "data")
     server = start()
     try:
-        login = json.dumps({"name": "north", "password": "a long password"}).encode()
-        north = json.loads(call("POST", "/login", body=login))["token"]
+        north = log_in("north")
         check_downloads(north, PATH)
         check_downloads(north, upload(north, PATH + "/rerun", {}))
         check_downloads(north, upload(north, PATH + "/rerun", {"link_changes": [("from", "to", "cost"), (3, 4, 3)]}))

@@ -6,6 +6,7 @@ A simulation can't show this, since it has no memory limit. slow/memory.py has t
 import json
 import time
 import urllib.error
+from concurrent.futures import ThreadPoolExecutor
 
 from helpers import (
     Server, base_study, broadcast_study, call, download, join, log_in, ring_study, study_files, timed, upload,
@@ -60,6 +61,7 @@ def check_full_server(megabytes, study, outages=None):
         # Some are still queued at the first restart, and none is at the second.
         for _ in range(2):
             server.restart()
+            assert server.megabytes_loaded() <= megabytes / 2, f"the studies take {server.megabytes_loaded()} MB"
             for name, paths in kept.items():
                 token = log_in(name)
                 assert sorted(statuses(token)) == sorted(paths)
@@ -92,12 +94,45 @@ def check_many_outages():
     return len(paths)
 
 
+def check_all_at_once():
+    """Uploads that arrive together can't each take the last of the room."""
+    files = study_files(*small_study(links=32_769))
+    with Server(128):
+        one_by_one = len(fill(files, None)["campus0"])
+    with Server(128), ThreadPoolExecutor(16) as pool:
+        campuses = [join(name) for name in ["north", "south", "east", "west"]]
+        firsts = [upload(token, "/studies", files) for token in campuses]
+        rerun = lambda i: unless_full(lambda: upload(campuses[i % 4], firsts[i % 4] + "/rerun", {}))
+        reruns = list(filter(None, pool.map(rerun, range(2 * one_by_one))))
+        assert len(firsts + reruns) == one_by_one == sum(len(statuses(token)) for token in campuses)
+
+
+def small_study(links=1, routers=2, sets=1, candidates=1, members=1, name_size=1):
+    """Every router receives every set."""
+    names = [str(i).rjust(name_size, "x") for i in range(max(sets, candidates))]
+    return (
+        [(0, 1, 1)] * links + [(0, router, 1) for router in range(2, routers)],
+        [(name, 0) for name in names[:sets]],
+        [(name, router) for name in names[:sets] for router in range(routers)],
+        [(name, member) for name in names[:candidates] for member in range(members)],
+    )
+
+
+# Each is mostly one of the things that take memory. Sizes just over a power of two waste the most.
 SHAPES = {
     "large plans": (512, broadcast_study(sets=10)),
-    "many scores": (256, ring_study(routers=65, candidates=1_025), "all"),
+    "links": (128, small_study(links=32_769)),
+    "sets": (128, small_study(sets=513, routers=9, name_size=65)),
+    "candidates": (128, small_study(candidates=1_025, name_size=65)),
+    "members": (256, small_study(routers=8_193, members=100)),
+    "long sheets": (512, small_study(sets=600, routers=129, name_size=100)),
+    "outages": (64, ring_study(routers=129, candidates=1), "all"),
+    "scores": (256, ring_study(routers=65, candidates=1_025), "all"),
+    "tiny studies": (48, base_study(), "all"),
 }
 
 if __name__ == "__main__":
+    timed("all at once", check_all_at_once)
     print(timed("many outages", check_many_outages), "were accepted", flush=True)
     for label, shape in SHAPES.items():
         print(timed(label, lambda: check_full_server(*shape)), "were accepted", flush=True)

@@ -6,6 +6,7 @@ import json
 import os
 import pathlib
 import random
+import re
 import subprocess
 import tempfile
 import time
@@ -40,6 +41,11 @@ class Server:
         self.process.kill()
         self.process.wait()
         self.__enter__()
+
+    def megabytes_loaded(self):
+        """Returns the memory that the server said it was using, when it last started."""
+        call("GET", "/healthz")
+        return int(re.findall(r"Data and code now use (\d+) MB", self.log_file.read_text())[-1])
 
     def check_no_study_was_stopped(self):
         retries = [line for line in self.log_file.read_text().splitlines() if "will be retried" in line]

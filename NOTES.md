@@ -11,9 +11,10 @@ None.
 3. Candidates are ranked by worst stretch, then total cost, then name, and none is left out.
 4. A candidate that a receiver can't reach is ranked last, and no number is made up for it.
 5. No other campus can see or change our studies.
-6. A study that was accepted gets its results, even after a crash, and doesn't have to wait for
-   another campus's backlog, uploads or downloads. So one whose outages would take much over a
-   minute isn't accepted.
+6. A study that was accepted gets its results, even after a crash or a restart with the same memory,
+   and isn't stopped or held up by another campus's backlog, uploads or downloads. So one isn't
+   accepted if its outages would take much over a minute, or there's no room to run it and keep its
+   results, counting those already accepted.
 7. A ranking always belongs to the files that it was made from. A rerun never changes an earlier one.
 8. A study begins as queued, and finishes once. It has a ranking exactly when it's done, and that
    ranking has each of its own candidates once. If it asked for outages, it has their results
@@ -38,6 +39,8 @@ None.
 19. A line of a file is never swallowed by another, so no cell of an uploaded file has a line break.
     A stored study whose names have one still opens, downloads and reruns.
 20. A download never ignores part of its query.
+21. However many studies were accepted, a campus can log in, download its results and delete its
+    studies.
 
 ## Other rules
 - The path through an anycast set runs from the source to the receiver's nearest member, and on to
@@ -89,7 +92,11 @@ None.
 - Studies are listed newest first. A rerun has `rerun_of`, and outlasts the study that it names.
 - One account is one campus, which its people share, and anyone may sign up. So a team with two
   accounts gets two shares of the workers.
-- A campus may keep 500 studies of any size. A rerun is a whole copy, and counts as one.
+- A campus may keep 500 studies of any size, while there's room. A rerun is a whole copy, and counts
+  as one. Campuses share the room, first come first served, so a 507 shows that others have used it.
+- A form's own faults get their 400 before any 507, which comes before the 409 for the quota.
+- A study with outages that an earlier build queued counts as having the most results that any may,
+  until it's done.
 - Three studies run at once, and at most two of one campus's. Campuses take turns at a free worker,
   though not always evenly: of two with backlogs, one may keep two workers and the other one.
   Deleting a study doesn't stop work that has begun, but its result is dropped.

@@ -13,16 +13,14 @@ here and 1.8 there.
 
 ## Running it
 
-**Run it on a trusted network.** Anyone who can reach the service can join and fill its memory,
-since sign-up is open and the quota counts studies of any size.
+**Run it on a trusted network.** Anyone who can reach the service can join and take all of the
+room for studies, since sign-up is open and the quota counts studies of any size.
 
     stet build && tmp/main
 
 It listens on 127.0.0.1:8080 and saves to data/. `HOST`, `PORT` and `DATA` change those, and `HOSTS`
-lists any names that it's called by. Studies are kept in memory too, and a large one takes about
-1.3 MB, so allow about 1.5 GB (`STET_MEMORY`) for each campus that may keep 500 of those.
-**Outages add to that,** by a score for each candidate under each outage: about 3 MB for 50
-candidates and 1,500 outages, and up to about 100 MB at the limit. From this folder:
+lists any names that it's called by. Studies are kept in memory too, so see Memory, below, for what
+to give it in `STET_MEMORY`. From this folder:
 
     field() { sed -E "s/.*\"$1\":\"([^\"]*)\".*/\1/"; }
     TOKEN=$(curl -s 127.0.0.1:8080/join --json '{"name":"north","password":"a long password"}' | field token)
@@ -168,6 +166,22 @@ gets 400 on `outages`, with its own figure.
 
 With `all`, 500 routers, 1,000 links listed each way, 20 sources, 5,000 pairs and 50 candidate lines
 make 945,630,000 steps, and take about 25 seconds.
+
+## Memory
+
+The server may use `STET_MEMORY`, as in `STET_MEMORY=5G`, or else all of its container's or machine's.
+**An upload or a rerun gets 507 `full`, and nothing is saved, unless all of this fits in half of it:**
+- Every campus's studies and their results, including the new one and any that are still queued.
+- Three runs of the largest of them, since there are three workers.
+- Making the largest sheet.
+
+The sizes are cautious estimates, worked out from a study's files, so they're the same after a
+restart. Deleting studies makes room again. The other half is for requests, so a campus can still log
+in, download and delete when there's no room for another study.
+
+Data that's over the limit, because an earlier build accepted it or the memory was lowered, loses
+nothing. New studies get 507, and the server may need more memory before it can run the old ones or
+let anyone log in.
 
 ## What's proved, and what isn't
 

@@ -2,6 +2,7 @@
 // The list of studies isn't covered, since a proof can't compare two walks of a table.
 import error
 import server/private_rows { Private }
+import server/store
 import ./access { Viewer }
 import ./plan { Plan }
 import ./ranking { Entry }
@@ -28,7 +29,11 @@ fn look_up(
   )
 }
 
-fn set_row<T: Copy + Owned>(edit rows: Rows<T>, key: (Text, Text), row: Private<T>?) {
+fn set_row<T: Copy + Owned, By: store.Indexes<(Text, Text), Private<T>>>(
+  edit rows: Rows<T, By>,
+  key: (Text, Text),
+  row: Private<T>?,
+) {
   if row is some(stored) { rows.put(key, stored) } else { rows.remove(key) }
 }
 

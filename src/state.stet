@@ -5,6 +5,7 @@ import server/saved_state { Tx }
 import server/store
 import ./access { Viewer }
 import ./directions
+import ./memory { PlanSizes, StudySizes, SurveySizes }
 import ./outages { Scope }
 import ./plan { Plan }
 import ./ranking { Entry }
@@ -18,24 +19,27 @@ pub type Title = Text where 1 <= it.size <= 200
 pub type Status = queued | done | failed
 
 // `rerun_of` is the id of the study that this one began from, which may have been deleted since.
+// `survey_bytes` is the memory that its outages' results will need. Earlier builds didn't save it.
 pub data Study {
   title: Title,
   created_at: Moment,
   rerun_of: Text? = none,
   status: Status = :queued,
   outages: Scope = :no_outages,
+  survey_bytes: Size? = none,
 }
 
 // A row's key is its campus and its study's id. Only access.stet can look inside a `Private` row.
-pub type Rows<T: Copy + Owned> = store.Table<(Text, Text), Private<T>>
+pub type Rows<T: Copy + Owned, By: store.Indexes<(Text, Text), Private<T>> = store.NoIndexes> =
+  store.Table<(Text, Text), Private<T>, store.InMemory, By>
 
 // Plans and results are large, so they have tables of their own. A survey can be very large, so
 // it's frozen, and looking one up doesn't copy it.
 pub type State {
-  pub studies: Rows<Study> = store.Table(),
-  pub plans: Rows<Plan> = store.Table(),
+  pub studies: Rows<Study, StudySizes> = store.Table(),
+  pub plans: Rows<Plan, PlanSizes> = store.Table(),
   pub rankings: Rows<List<Entry>> = store.Table(),
-  pub surveys: Rows<Frozen<Survey>> = store.Table(),
+  pub surveys: Rows<Frozen<Survey>, SurveySizes> = store.Table(),
 }
 
 pub State is store.Tables
@@ -53,12 +57,19 @@ pub fn State.remove_member(edit self, edit tx: Tx, _member_id: Str) {
 }
 
 // A row's key decides who can change it, and its owner decides who can read it.
-fn are_changes_own<T: Copy + Owned + Equal>(rows: Rows<T>, before: Rows<T>, campus: Str) -> Bool {
+fn are_changes_own<T: Copy + Owned + Equal, By: store.Indexes<(Text, Text), Private<T>>>(
+  rows: Rows<T, By>,
+  before: Rows<T, By>,
+  campus: Str,
+) -> Bool {
   rows.all_changes(before, ((owner, _), _, _) => owner == campus)
     and rows.all_new_values(before, row => row.owner, owner => owner == campus)
 }
 
-fn is_never_edited<T: Copy + Owned + Equal>(rows: Rows<T>, before: Rows<T>) -> Bool {
+fn is_never_edited<T: Copy + Owned + Equal, By: store.Indexes<(Text, Text), Private<T>>>(
+  rows: Rows<T, By>,
+  before: Rows<T, By>,
+) -> Bool {
   rows.all_changes(before, (_, was, now) => was is none or now is none)
 }
 

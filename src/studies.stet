@@ -7,6 +7,7 @@ import server/private_rows { Private }
 import server/saved_state { Tx }
 import server/verbs { Verbs }
 import ./access
+import ./memory { Share }
 import ./plan { Plan }
 import ./state { database, State, Study }
 import ./turns
@@ -62,8 +63,15 @@ fn create(caller: SignedIn<Text>, request: Request, form: multipart.Form) -> Res
   title = error.check_field("title", upload.title(form), "is needed")
   outages = upload.scope(form) else :no_outages
   wanted = turns.compute(caller, request, :upload, () => upload.plan_in(form, outages))
+  (survey_bytes, room) = (memory.survey_bytes(wanted, outages), Share.studies.bytes())
   database.write(request, caller, (state, tx) => {
-    add(edit state, edit tx, Study { title, created_at: tx.now, outages }, wanted)
+    add(
+      edit state,
+      edit tx,
+      Study { title, created_at: tx.now, outages, survey_bytes },
+      wanted,
+      room,
+    )
   })
 }
 
@@ -77,14 +85,22 @@ fn rerun(caller: SignedIn<Text>, request: Request, id: Str, form: multipart.Form
 
   wanted =
     turns.compute(caller, request, :upload, () => upload.plan_in(form, outages, earlier_plan))
+  (survey_bytes, room) = (memory.survey_bytes(wanted, outages), Share.studies.bytes())
   database.write(request, caller, (state, tx) => {
     earlier = access.writer_for(tx).study(state, id)  // This fails if it was deleted meanwhile.
-    study = Study { title: new_title else earlier.title, created_at: tx.now, rerun_of: id, outages }
-    add(edit state, edit tx, study, wanted)
+    study = Study {
+      title: new_title else earlier.title,
+      created_at: tx.now,
+      rerun_of: id,
+      outages,
+      survey_bytes,
+    }
+
+    add(edit state, edit tx, study, wanted, room)
   })
 }
 
-inline fn add(edit state: State, edit tx: Tx, study: Study, wanted: Plan) -> Response {
+inline fn add(edit state: State, edit tx: Tx, study: Study, wanted: Plan, room: Size?) -> Response {
   viewer = access.writer_for(tx)
   id = tx.new_id()
   key = viewer.key(id)
@@ -92,6 +108,7 @@ inline fn add(edit state: State, edit tx: Tx, study: Study, wanted: Plan) -> Res
 
   state.studies.insert(key, Private(tx.user_id, study))
   state.plans.insert(key, Private(tx.user_id, wanted))
+  memory.check_room(state, room)
   workers.queue(edit tx, id)
   Accepted(describe(id, study)).respond()
 }

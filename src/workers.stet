@@ -42,9 +42,11 @@ pub inline fn queue(edit tx: Tx, study: Str) {
   Runs {}.add(edit tx, campus, Run { campus, study })
 }
 
+pub const count = 3
+
 // One campus never has every worker, so another's study can start at once.
 const options = jobs.Options {
-  max_concurrent: 3,
+  max_concurrent: count,
   max_concurrent_per_owner: 2,
   give_up: :not_ever,
   try_timeout: 30m,

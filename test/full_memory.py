@@ -107,6 +107,23 @@ def check_all_at_once():
         assert len(firsts + reruns) == one_by_one == sum(len(statuses(token)) for token in campuses)
 
 
+def check_too_much_data():
+    """Studies that were accepted with more memory are kept, and deleting them makes room."""
+    files = study_files(*small_study(links=32_769))
+    with Server(192) as server:
+        paths = fill(files, None)["campus0"]
+        server.megabytes = 128
+        server.restart()
+        token = log_in("campus0")
+        assert unless_full(lambda: upload(token, "/studies", study_files(*base_study()))) is None
+        assert sorted(statuses(token)) == sorted(paths)
+        wait_for_all(server, token)
+        for path in paths:
+            assert len(download(token, path + "/receivers.csv")) == 2
+            call("DELETE", path, token)
+        upload(token, "/studies", files)
+
+
 def small_study(links=1, routers=2, sets=1, candidates=1, members=1, name_size=1):
     """Every router receives every set."""
     names = [str(i).rjust(name_size, "x") for i in range(max(sets, candidates))]
@@ -133,6 +150,7 @@ SHAPES = {
 
 if __name__ == "__main__":
     timed("all at once", check_all_at_once)
+    timed("too much data", check_too_much_data)
     print(timed("many outages", check_many_outages), "were accepted", flush=True)
     for label, shape in SHAPES.items():
         print(timed(label, lambda: check_full_server(*shape)), "were accepted", flush=True)

@@ -11,6 +11,7 @@ import shutil
 from helpers import download, log_in, start, upload, wait_for
 
 PATH = "/studies/06647e659c97501eefe0a4fd4bdc3a6f"
+QUEUED = "/studies/06647e659d10683d00982aff2320a382"
 
 
 def check_downloads(token, path):
@@ -30,6 +31,8 @@ def main():
         check_downloads(north, PATH)
         check_downloads(north, upload(north, PATH + "/rerun", {}))
         check_downloads(north, upload(north, PATH + "/rerun", {"link_changes": [("from", "to", "cost"), (3, 4, 3)]}))
+        wait_for(north, QUEUED)
+        assert len(download(north, QUEUED + "/outages.csv")) == 704
     finally:
         server.kill()
 

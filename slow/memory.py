@@ -8,6 +8,7 @@ import sys
 import time
 
 sys.path.insert(0, str(pathlib.Path(__file__).resolve().parent.parent / "test"))
+from floods import check_every_candidates_sheet
 from full_memory import check_full_server, statuses, unless_full
 from helpers import Server, broadcast_study, download, join, largest_study, log_in, study_files, upload, wait_for
 
@@ -40,7 +41,9 @@ def check_backlog(megabytes):
 
 def main():
     check_backlog(1536)
+    assert check_backlog(5 * 1024) == 499
     print(check_full_server(1536, broadcast_study(sets=10)), "lighter studies were accepted", flush=True)
+    print(check_every_candidates_sheet(1536, largest_study()), flush=True)
 
 
 main()

@@ -47,6 +47,10 @@ class Server:
         call("GET", "/healthz")
         return int(re.findall(r"Data and code now use (\d+) MB", self.log_file.read_text())[-1])
 
+    def peak_megabytes(self):
+        status = pathlib.Path(f"/proc/{self.process.pid}/status").read_text()
+        return int(re.search(r"VmHWM:\s*(\d+) kB", status)[1]) // 1024
+
     def check_no_study_was_stopped(self):
         retries = [line for line in self.log_file.read_text().splitlines() if "will be retried" in line]
         assert not retries, retries[0]

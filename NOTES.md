@@ -104,6 +104,8 @@ None.
   has 1,000 places, counting those, gets 429 `busy` for another study.
 - Two of a campus's uploads are read at once, and two of its receivers.csv or outages.csv are worked
   out at once. Its others wait, for up to 20 s and 100 s, and then get 429 `busy`.
+- All campuses' uploads share a sixteenth of the memory, at 48 MB each, and those downloads share an
+  eighth. A campus may have half of each, or one larger request, so it may get just one at a time.
 - A study is `failed` only if the program panics on it, or it takes five minutes of CPU time.
 - In a download, a name that a spreadsheet would run or turn into a number has a `'` before it.
   One such as MAR1, which it may take for a date, doesn't. `?candidate=` takes a name as it was

@@ -179,6 +179,15 @@ The sizes are cautious estimates, worked out from a study's files, so they're th
 restart. Deleting studies makes room again. The other half is for requests, so a campus can still log
 in, download and delete when there's no room for another study.
 
+Uploads, and downloads of receivers.csv and outages.csv, wait for their turn at that memory. **A
+download gets 429 `busy` in these cases,** so a script should ask for a few at a time, or try again:
+- At once, if its campus already has 200 of those two waiting or being made.
+- At once, if its campus has at least two, and that many sheets of this size and one more would be
+  over an eighth of the memory. With 1536M, that allows 6 of the largest study's at a time.
+- If it has waited 100 s.
+- If sheets that clients have yet to read, and forms, already take an eighth of the memory. A client
+  that has stopped reading may then be cut off.
+
 Data that's over the limit, because an earlier build accepted it or the memory was lowered, loses
 nothing. New studies get 507, and the server may need more memory before it can run the old ones or
 let anyone log in.

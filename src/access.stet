@@ -4,6 +4,7 @@ import error
 import server/http
 import server/private_rows { Private, Reader }
 import server/saved_state { Tx }
+import ./memory { Need }
 import ./outages { Scope }
 import ./plan { Plan }
 import ./ranking { Entry }
@@ -39,6 +40,13 @@ pub fn Viewer.study(self, state: State, id: Str) -> Study {
 
 pub fn Viewer.plan(self, state: State, id: Str) -> Plan {
   @open(error.found(state.plans.get(@key(id))))
+}
+
+// The memory that the study's receivers.csv may take. This doesn't copy the plan.
+pub fn Viewer.receivers_need(self, state: State, id: Str) -> Need {
+  error.found(
+    state.plans.read(@key(id), row => memory.for_receivers_sheet(error.found(@peek(row))))
+  )
 }
 
 pub fn Viewer.ranking(self, state: State, id: Str) -> List<Entry> {

@@ -6,6 +6,7 @@ import server/http { Request, Response, SignedIn }
 import server/sheets
 import server/verbs { Verbs }
 import ./access
+import ./memory
 import ./outages { Outage }
 import ./plan
 import ./ranking { Entry }
@@ -24,6 +25,13 @@ pub fn add_routes(edit router: http.Router<Text>) {
     group.read("GET /studies/:id/receivers.csv", download_receivers)
     group.read("GET /studies/:id/outages.csv", download_outages)
   })
+}
+
+// The server library has its own limits, as on sheets that clients have yet to read, and answers
+// 503 past them. To a campus that's the same as not getting a turn.
+pub fn busy_refusal(request: Request, failure: error.Error) -> error.Error? {
+  is_over_limit = failure.status == 503 and failure.cause is :request_check
+  if is_over_limit and request.path.ends_with(".csv") { turns.busy(:download) } else { none }
 }
 
 // The server library ignores a name that it doesn't know. A misspelt one would then give the wrong
@@ -65,14 +73,19 @@ fn place_of(entries: [Entry], candidate: Text?) -> Size {
 // These rows are stored, since working them out again could take as long as the whole study did.
 fn download_outages(caller: SignedIn<Text>, request: Request, id: Str, chosen: Chosen) -> Response {
   check_query(request, ["candidate"])
-  (survey, entries) = database.read(request, state => {
-    viewer = access.viewer_for(caller)
-    (viewer.survey(state, id), viewer.ranking(state, id))
+  viewer = access.viewer_for(caller)
+  (name, place, need) = database.read(request, state => {
+    outage_count = viewer.survey(state, id).trials.size
+    entries = viewer.ranking(state, id)
+    at = place_of(entries, chosen.candidate)
+    (entries[at].name, at, memory.for_outages_sheet(outage_count))
   })
 
-  place = place_of(entries, chosen.candidate)
-  turns.compute(caller, request, :download, () => {
-    sheets.download("outages.csv", reports.outages_sheet(survey.trials, entries[place].name, place))
+  turns.hold(caller, :download, need, turn => {
+    survey = database.read(request, state => viewer.survey(state, id))
+    turn.compute(request, () => {
+      sheets.download("outages.csv", reports.outages_sheet(survey.trials, name, place))
+    })
   })
 }
 
@@ -88,19 +101,23 @@ fn download_receivers(
   chosen: ChosenPairs,
 ) -> Response {
   check_query(request, ["candidate", "outage"])
-  (wanted, name, outage) = database.read(request, state => {
-    viewer = access.viewer_for(caller)
+  viewer = access.viewer_for(caller)
+  (name, outage, need) = database.read(request, state => {
     entries = viewer.ranking(state, id)
     (
-      viewer.plan(state, id),
       entries[place_of(entries, chosen.candidate)].name,
       chosen.outage.map(label => outage_named(viewer.survey(state, id), label)),
+      viewer.receivers_need(state, id),
     )
   })
 
-  turns.compute(caller, request, :download, () => {
-    candidate = plan.find(wanted.candidates, name) else panic("a ranking has its plan's candidates")
-    sheets.download("receivers.csv", reports.receivers_sheet(wanted, candidate, outage))
+  turns.hold(caller, :download, need, turn => {
+    wanted = database.read(request, state => viewer.plan(state, id))
+    turn.compute(request, () => {
+      candidate =
+        plan.find(wanted.candidates, name) else panic("a ranking has its plan's candidates")
+      sheets.download("receivers.csv", reports.receivers_sheet(wanted, candidate, outage))
+    })
   })
 }
 

@@ -15,6 +15,9 @@ import ./workers
 // to stop work once three quarters is in use.
 pub table Share | divisor: Int {
   studies       | 2
+  downloads     | 8   // sheets that are being made
+  uploads       | 16  // forms that are being read and saved
+  bodies        | 8   // forms and sheets on their way in or out
 }
 
 // Returns none if the server has no memory limit, as in a simulation.
@@ -115,12 +118,31 @@ fn to_run(wanted: Plan) -> Size {
     + slack * (network + 12 * routers * members + over_pairs(wanted, it => 96 + it.size))
 }
 
-// receivers.csv takes as much as a run, and then its sheet. outages.csv takes only its own sheet.
-pub fn to_download(wanted: Plan) -> Size {
-  line = 80 + (wanted.candidates.map(candidate => cell_size(candidate.name)).max() else 0)
-  outage_lines = wanted.topology.routers.size + wanted.topology.links.size
-  to_run(wanted)
-    + slack * max(over_pairs(wanted, set => line + cell_size(set)), line * outage_lines)
+// What a request takes while it's worked on, and how much of that its reply keeps until it's read.
+pub data Need { working: Size, reply: Size }
+
+// This is for the largest form, since a form's size isn't known until it's read.
+pub const for_upload = Need { working: 48 << 20, reply: 0 }
+
+// A sheet's line has up to this many bytes, apart from its names.
+const line_size = 100
+
+// This is for any of the candidates. Its routes are worked out as they are in a run.
+pub fn for_receivers_sheet(wanted: Plan) -> Need {
+  name = wanted.candidates.map(candidate => cell_size(candidate.name)).max() else 0
+  sheet = over_pairs(wanted, set => line_size + name + cell_size(set))
+  Need { working: to_run(wanted) + slack * sheet, reply: sheet }
+}
+
+// The longest name has 100 quotes, and each is written twice.
+pub fn for_outages_sheet(outage_count: Size) -> Need {
+  sheet = outage_count * (line_size + 200)
+  Need { working: slack * sheet, reply: sheet }
+}
+
+fn to_download(wanted: Plan) -> Size {
+  most_outages = wanted.topology.routers.size + wanted.topology.links.size
+  max(for_receivers_sheet(wanted).working, for_outages_sheet(most_outages).working)
 }
 
 fn cell_size(name: Str) -> Size { name.size + name.count("\"") }

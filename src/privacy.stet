@@ -4,6 +4,7 @@ import error
 import server/private_rows { Private }
 import server/store
 import ./access { Viewer }
+import ./memory { Need }
 import ./plan { Plan }
 import ./ranking { Entry }
 import ./resilience { Survey }
@@ -20,12 +21,13 @@ fn look_up(
   state: State,
   viewer: Viewer,
   id: Str,
-) -> (Outcome<Study>, Outcome<Plan>, Outcome<List<Entry>>, Outcome<Frozen<Survey>>) {
+) -> (Outcome<Study>, Outcome<Plan>, Outcome<List<Entry>>, Outcome<Frozen<Survey>>, Outcome<Need>) {
   (
     outcome_of(() => viewer.study(state, id)),
     outcome_of(() => viewer.plan(state, id)),
     outcome_of(() => viewer.ranking(state, id)),
     outcome_of(() => viewer.survey(state, id)),
+    outcome_of(() => viewer.receivers_need(state, id)),
   )
 }
 

@@ -2,7 +2,7 @@
 import error
 import json { Json }
 import multipart
-import server/http { Accepted, Reply, Request, Response, SignedIn }
+import server/http { Accepted, Later, Reply, Request, Response, SignedIn }
 import server/private_rows { Private }
 import server/saved_state { Tx }
 import server/verbs { Verbs }
@@ -14,11 +14,13 @@ import ./turns
 import ./upload
 import ./workers
 
+pub const max_form = 16 << 20
+
 pub fn add_routes(edit router: http.Router<Text>) {
   router.read("GET /studies", list)
   router.read("GET /studies/:id", show)
   router.write("DELETE /studies/:id", delete)
-  router.with(http.Options { max_body: 16 << 20 }, group => {
+  router.with(http.Options { max_body: max_form }, group => {
     group.write("POST /studies", create)
     group.write("POST /studies/:id/rerun", rerun)
   })
@@ -59,44 +61,43 @@ fn show(caller: SignedIn<Text>, request: Request, id: Str) -> StudyResponse {
   database.read(request, state => describe(id, access.viewer_for(caller).study(state, id)))
 }
 
-fn create(caller: SignedIn<Text>, request: Request, form: multipart.Form) -> Response {
-  title = error.check_field("title", upload.title(form), "is needed")
-  outages = upload.scope(form) else :no_outages
-  wanted = turns.compute(caller, request, :upload, () => upload.plan_in(form, outages))
-  (survey_bytes, room) = (memory.survey_bytes(wanted, outages), Share.studies.bytes())
-  database.write(request, caller, (state, tx) => {
-    add(
-      edit state,
-      edit tx,
-      Study { title, created_at: tx.now, outages, survey_bytes },
-      wanted,
-      room,
-    )
+fn create(caller: SignedIn<Text>, request: Request, body: Later<multipart.Form>) -> Response {
+  turns.hold(caller, :upload, memory.for_upload, turn => {
+    form = body.read()
+    title = error.check_field("title", upload.title(form), "is needed")
+    outages = upload.scope(form) else :no_outages
+    wanted = turn.compute(request, () => upload.plan_in(form, outages))
+    (survey_bytes, room) = (memory.survey_bytes(wanted, outages), Share.studies.bytes())
+    database.write(request, caller, (state, tx) => {
+      study = Study { title, created_at: tx.now, outages, survey_bytes }
+      add(edit state, edit tx, study, wanted, room)
+    })
   })
 }
 
 // A rerun is a new study, so the earlier ranking stays to compare it with.
-fn rerun(caller: SignedIn<Text>, request: Request, id: Str, form: multipart.Form) -> Response {
-  (new_title, new_outages) = (upload.title(form), upload.scope(form))
-  (earlier_plan, outages) = database.read(request, state => {
-    viewer = access.viewer_for(caller)
-    (viewer.plan(state, id), new_outages else viewer.study(state, id).outages)
-  })
+fn rerun(
+  caller: SignedIn<Text>,
+  request: Request,
+  id: Str,
+  body: Later<multipart.Form>,
+) -> Response {
+  turns.hold(caller, :upload, memory.for_upload, turn => {
+    form = body.read()
+    (new_title, new_outages) = (upload.title(form), upload.scope(form))
+    (earlier_plan, outages) = database.read(request, state => {
+      viewer = access.viewer_for(caller)
+      (viewer.plan(state, id), new_outages else viewer.study(state, id).outages)
+    })
 
-  wanted =
-    turns.compute(caller, request, :upload, () => upload.plan_in(form, outages, earlier_plan))
-  (survey_bytes, room) = (memory.survey_bytes(wanted, outages), Share.studies.bytes())
-  database.write(request, caller, (state, tx) => {
-    earlier = access.writer_for(tx).study(state, id)  // This fails if it was deleted meanwhile.
-    study = Study {
-      title: new_title else earlier.title,
-      created_at: tx.now,
-      rerun_of: id,
-      outages,
-      survey_bytes,
-    }
-
-    add(edit state, edit tx, study, wanted, room)
+    wanted = turn.compute(request, () => upload.plan_in(form, outages, earlier_plan))
+    (survey_bytes, room) = (memory.survey_bytes(wanted, outages), Share.studies.bytes())
+    database.write(request, caller, (state, tx) => {
+      earlier = access.writer_for(tx).study(state, id)  // This fails if it was deleted meanwhile.
+      title = new_title else earlier.title
+      study = Study { title, created_at: tx.now, rerun_of: id, outages, survey_bytes }
+      add(edit state, edit tx, study, wanted, room)
+    })
   })
 }
 

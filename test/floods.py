@@ -65,7 +65,10 @@ def unread(count, request):
 
     def read(connection):
         reply = connection.getresponse()
-        body = reply.read()
+        try:
+            body = reply.read()
+        except ConnectionResetError:
+            return "cut off"
         return "ok" if reply.status == 200 else f"{reply.status} {json.loads(body)['error']}"
 
     with ThreadPoolExecutor(count) as pool:
@@ -118,7 +121,12 @@ def check_every_flood(senders):
             print(f"{label} from {senders}: {dict(outcomes)}, at most {server.peak_megabytes()} MB", flush=True)
             wait_for(south, running)
             server.check_no_study_was_stopped()
-            assert outcomes.keys() <= {"ok", "429 busy"} | ({"507 full"} if label in ["reruns", "uploads"] else set())
+            allowed = {"ok", "429 busy"}
+            if label in ["reruns", "uploads"]:
+                allowed.add("507 full")
+            if label == "unread sheets" and senders > 1:
+                allowed.add("cut off")  # Only one campus's line is sure to fit.
+            assert outcomes.keys() <= allowed
             assert outcomes["ok"] >= 2 and server.peak_megabytes() < 640 * 3 / 4
 
 

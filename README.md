@@ -179,6 +179,15 @@ The sizes are cautious estimates, worked out from a study's files, so they're th
 restart. Deleting studies makes room again. The other half is for requests, so a campus can still log
 in, download and delete when there's no room for another study.
 
+**Give it `STET_MEMORY=5G` for a campus that may keep 500 of the largest study,** and 4.5 GB more for
+each further one. Even one such study needs 768M. These were measured:
+
+| Study | Takes | Counts as | Fit in 1536M |
+|-|-:|-:|-:|
+| The largest, without outages | 2.3 MB | 4.4 MB | 100 |
+| Its topology, with 10 sets of 10,000 receivers and 5 candidates | 1.5 MB | 2.5 MB | 265 |
+| 2,000 candidates under 704 outages, which is about the most results | 42 MB | 92 MB | 5 |
+
 Uploads, and downloads of receivers.csv and outages.csv, wait for their turn at that memory. **A
 download gets 429 `busy` in these cases,** so a script should ask for a few at a time, or try again:
 - At once, if its campus already has 200 of those two waiting or being made.
@@ -268,7 +277,8 @@ of deleted studies.
 
 **Proved of privacy,** trusting sign-in:
 - A request can open only its own campus's stored rows. That leaves out the workers, which read a
-  plan and its `outages` for the campus that queued it.
+  plan and its `outages` for the campus that queued it. It also leaves out the sizes of all campuses'
+  studies, which decide whether an upload gets 507.
 - Looking up a study, its plan or its results gives the same answer or refusal, whatever another
   campus has stored. The list of studies and the whole HTTP replies are only tested for that, and
   how long they take isn't checked.
@@ -280,7 +290,11 @@ saved results of outages have each of the study's outages in order, and each of 
 
 **Only tested:**
 - Reading the files and `outages`, their limits, which files may be sent together, and what a rerun
-  keeps.
+  keeps. That includes that no line is swallowed by another.
+- That a download refuses any query parameter that it doesn't take.
+- The estimates of memory, and that a study is refused when there's no room. test/full_memory.py fills
+  the server with nine shapes of study and restarts it. Each study has to finish, and campuses have to
+  log in, download and delete. slow/memory.py does the like with the largest study.
 - That a study within the limit on outages takes about a minute. slow/outage_limit.py times four.
 - Writing the sheets. Every cell under the headers is compared with a slow model on drawn plans,
   including those with pairs cut off, and ranking.csv is compared with receivers.csv.
@@ -289,6 +303,7 @@ saved results of outages have each of the study's outages in order, and each of 
 - That an accepted study finishes, even after a crash or a full disk.
 - That a study saved before disagreeing topologies were refused still opens, finishes and keeps its
   downloads, on data that the earlier build wrote. The same goes for opening and rerunning one that
-  was saved before there were outages.
+  was saved before there were outages, or has a line break in a name.
 - That campuses with backlogs take turns at the workers, and don't hold up another campus.
-- That a campus's many uploads or downloads don't hold up another's study.
+- That a campus's many uploads or downloads don't hold up another's study, or stop it by taking its
+  memory, and when they get 429.

@@ -1,5 +1,5 @@
 #!/usr/bin/env python3
-"""Fills the server with the largest studies, at the sizes that README.md gives. It takes ten minutes.
+"""Fills the server with the largest studies, at the sizes that README.md gives. It takes 8 minutes.
 
 Run it as outage_limit.py says. Run it again after any change to what a study stores, or how it runs.
 """

@@ -188,11 +188,11 @@ each further one. Even one such study needs 768M. These were measured:
 | Its topology, with 10 sets of 10,000 receivers and 5 candidates | 1.5 MB | 2.5 MB | 265 |
 | 2,000 candidates under 704 outages, which is about the most results | 42 MB | 92 MB | 5 |
 
-Uploads, and downloads of receivers.csv and outages.csv, wait for their turn at that memory. **A
+Uploads, and downloads of receivers.csv and outages.csv, wait for a turn at the other half. **A
 download gets 429 `busy` in these cases,** so a script should ask for a few at a time, or try again:
 - At once, if its campus already has 200 of those two waiting or being made.
-- At once, if its campus has at least two, and that many sheets of this size and one more would be
-  over an eighth of the memory. With 1536M, that allows 6 of the largest study's at a time.
+- At once, if it already has as many as there's room for sheets of this size in an eighth of the
+  memory. That's never fewer than two, and with 1536M it's six of the largest study's.
 - If it has waited 100 s.
 - If sheets that clients have yet to read, and forms, already take an eighth of the memory. A client
   that has stopped reading may then be cut off.

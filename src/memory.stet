@@ -12,7 +12,8 @@ import ./state { State, Study }
 import ./workers
 
 // The most that each use may take of the server's memory. The runtime begins to refuse logins and
-// to stop work once three quarters is in use.
+// to stop work once three quarters is in use. These add up to a little more, but all except
+// `bodies` are counted by estimates that leave slack. test/floods.py checks the real total.
 pub table Share | divisor: Int {
   studies       | 2
   downloads     | 8   // sheets that are being made

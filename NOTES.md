@@ -8,24 +8,26 @@ None.
    is never below one.
 2. A receiver is counted once for each of its sources, at its nearest member of an anycast set.
    Equal costs go to the lower router number.
-3. Candidates are ranked by worst stretch, then total cost, then name, and none is left out.
+3. A ranking has each of its study's candidates once, by worst stretch, then total cost, then name.
 4. A candidate that a receiver can't reach is ranked last, and no number is made up for it.
 5. No other campus can see or change our studies.
 6. A study that was accepted gets its results, even after a crash or a restart with the same memory,
-   and isn't stopped or held up by another campus's backlog, uploads or downloads. So one isn't
-   accepted if its outages would take much over a minute, or there's no room to run it and keep its
+   and isn't stopped or held up by another campus's backlog, uploads or downloads. However many were
+   accepted, a campus can log in, download its results and delete its studies. So a study isn't
+   accepted if its outages would pass the limit on steps, or there's no room to run it and keep its
    results, counting those already accepted.
-7. A ranking always belongs to the files that it was made from. A rerun never changes an earlier one.
-8. A study begins as queued, and finishes once. It has a ranking exactly when it's done, and that
-   ranking has each of its own candidates once. If it asked for outages, it has their results
-   exactly when it's done too.
+7. A ranking always belongs to the files that it was made from. A rerun never changes an earlier
+   study, and a study's title, creation time, `rerun_of` and `outages` never change.
+8. A study begins as queued, and finishes once. It has a ranking exactly when it's done. If it asked
+   for outages, it has their results exactly when it's done too.
 9. A stored plan names only routers of its topology, and each of its sets has sources and receivers.
 10. No new study is accepted with a topology whose two directions disagree. Two different routers
     disagree when there are lines each way between them, and the cheapest one way differs from the
     cheapest the other way.
-11. A study that was accepted before rule 10 is never lost or changed by it. It still opens, keeps
-    its downloads, and gets its ranking if it's queued, with the cheaper cost used both ways.
-12. A study's title, creation time, `rerun_of` and `outages` never change.
+11. A line of a file is never swallowed by another, so no cell of an uploaded file has a line break.
+12. A stored study is never lost or changed because it breaks rule 10 or 11. It opens, downloads, and
+    gets its results if it's queued. If its directions disagree, the cheaper cost is used both ways.
+    A line break in one of its names doesn't stop a rerun.
 13. A candidate's numbers under an outage are those that the rules of a ranking give on the network
     that's left, for exactly the pairs that aren't lost. A pair is lost if its source's or
     receiver's router is gone, or no path joins them.
@@ -33,14 +35,10 @@ None.
     it does by cutting off a pair that isn't lost.
 15. A candidate's worst stretch in resilience.csv is never below its worst stretch in ranking.csv.
 16. ranking.csv, and receivers.csv without `outage`, are the same whatever `outages` is.
-17. In a rerun with `link_changes`, a link that the file doesn't name is exactly as it was, and one
-    that it names has only the file's lines. No router is dropped.
-18. That rerun's downloads are those of a topology edited in that way by hand.
-19. A line of a file is never swallowed by another, so no cell of an uploaded file has a line break.
-    A stored study whose names have one still opens, downloads and reruns.
-20. A download never ignores part of its query.
-21. However many studies were accepted, a campus can log in, download its results and delete its
-    studies.
+17. A rerun with `link_changes` has the downloads of a topology that was edited by hand: a link that
+    the file doesn't name is exactly as it was, one that it names has only the file's lines, and no
+    router is dropped.
+18. A download never ignores part of its query.
 
 ## Other rules
 - The path through an anycast set runs from the source to the receiver's nearest member, and on to

@@ -11,37 +11,12 @@ import server/two_worlds
 import ./input_files
 import ./model
 import ./plan { Topology }
-
-fn with_server(scenario: fn()) { scenarios.run(main, scenario) }
-
-fn sign_up(name: Str) -> TestClient {
-  as_user(name).with_login(anonymous().post("/join", "name={name}&password={name}+password", :form))
+import ./scenes/steps {
+  count_jobs, count_stored_rows, finished, is_done, log_in, ranks, send_changes, send_form, sheet,
+  sign_up,
 }
 
-fn log_in(name: Str) -> TestClient {
-  as_user(name)
-    .with_login(anonymous().post("/login", "name={name}&password={name}+password", :form))
-}
-
-// Sends a form, with a fixed boundary so that a retry has the same bytes.
-fn send_form(
-  client: TestClient,
-  path: Str,
-  title: Str?,
-  files: [(Str, Str)],
-  outages: Str? = none,
-) -> Reply {
-  part = "--part\r\nContent-Disposition: form-data; name="
-  var body = ""
-  if title is some(text) { body.add("{part}\"title\"\r\n\r\n{text}\r\n") }
-  if outages is some(word) { body.add("{part}\"outages\"\r\n\r\n{word}\r\n") }
-  for (name, text) in files {
-    body.add("{part}\"{name}\"; filename=\"a.csv\"\r\n\r\n{text}\r\n")
-  }
-
-  client.with_header("content-type", "multipart/form-data; boundary=part")
-    .post(path, "{body}--part--\r\n", :bytes)
-}
+pub fn with_server(scenario: fn()) { scenarios.run(main, scenario) }
 
 // A source on router 1, with receivers on 2 and 3. Router 4 is off to the side, and 9 has no links.
 const topology = "from,to,cost\n1,2,2\n1,3,3\n1,4,2\n9,,\n"
@@ -99,10 +74,6 @@ test "a study is saved once for each idempotency key, and survives a crash" with
   })
 }
 
-fn is_done(client: TestClient, id: Str) -> Bool {
-  client.get("/studies/{id}").text_at("status") == "done"
-}
-
 test "a study is queued, and then done" with scenarios {
   with_server(() => {
     north = sign_up("north")
@@ -110,19 +81,6 @@ test "a study is queued, and then done" with scenarios {
     expect accepted.text_at("status") == "queued"
     expect becomes_true(5s, () => is_done(north, accepted.text_at("id")))
   })
-}
-
-// Waits for the study that `accepted` announced, and returns its path.
-fn finished(client: TestClient, accepted: Reply) -> Text {
-  id = accepted.text_at("id")
-  expect becomes_true(5s, () => is_done(client, id))
-  "/studies/{id}"
-}
-
-fn sheet(client: TestClient, path: Str) -> List<Text> {
-  reply = client.get(path)
-  expect reply.status() == 200 and reply.header("content-type") == "text/csv; charset=utf-8"
-  reply.body.trim_prefix("\u{feff}").lines().map(line => "{line}")
 }
 
 const first_ranking: List<Text> = [
@@ -341,10 +299,6 @@ test "studies that run at the same time each get the ranking of their own files"
   })
 }
 
-fn count_stored_rows() -> Int {
-  ["studies", "plans", "rankings", "surveys"].sum(name => stored_rows(name).size)
-}
-
 test "a deleted study leaves nothing, and its rerun stays" with scenarios {
   with_server(() => {
     north = sign_up("north")
@@ -474,8 +428,6 @@ test "a campus that's alone still leaves a worker free" with scenarios {
     expect count_done(north) == done + 2 * 5
   })
 }
-
-fn count_jobs() -> Int { stored_rows("kit_jobs").size }
 
 // A deleted study's job stays until a worker reaches it, and here the workers are slow.
 test "a campus can't pile up jobs by adding studies and deleting them" with scenarios {
@@ -749,21 +701,6 @@ test "a study's outages go when it's deleted, or its campus leaves" with scenari
     expect north.delete("/me").status() == 204
     expect becomes_true(1m, () => count_stored_rows() == 0)
   })
-}
-
-fn send_changes(
-  client: TestClient,
-  study: Str,
-  changes: Str,
-  others: [(Str, Str)] = [],
-  outages: Str? = none,
-) -> Reply {
-  file = "from,to,cost\n{changes}"
-  send_form(client, "{study}/rerun", none, others + [("link_changes", file[..])], outages)
-}
-
-fn ranks(client: TestClient, study: Str) -> List<Text> {
-  copy sheet(client, "{study}/ranking.csv")[1..]
 }
 
 test "a rerun sets a link's cost, in place of every earlier line, and leaves the base as it was"
@@ -1088,14 +1025,5 @@ test "nobody else can tell that a campus has a study" with scenarios {
       outsiders: [south, anonymous()],
       () => add_study(north, outages: "all"),
     )
-  })
-}
-
-test "an old session needs the password to delete the account" with scenarios {
-  with_server(() => {
-    north = sign_up("north")
-    wait(day)
-    expect north.delete("/me").status() == 403
-    expect north.call("DELETE", "/me", `{"password":"north password"}`).status() == 204
   })
 }

@@ -11,38 +11,15 @@ import server/two_worlds
 import ./input_files
 import ./model
 import ./plan { Topology }
+import ./scenes/samples {
+  Sample, connected_star, rewired_ranks, rewiring, ring, ring_ranks, star, star_ranks,
+}
 import ./scenes/steps {
-  count_jobs, count_stored_rows, finished, is_done, log_in, ranks, send_changes, send_form, sheet,
-  sign_up,
+  add_study, count_jobs, count_stored_rows, finished, is_done, log_in, ranks, rerun, send_changes,
+  send_form, sheet, sign_up,
 }
 
 pub fn with_server(scenario: fn()) { scenarios.run(main, scenario) }
-
-// A source on router 1, with receivers on 2 and 3. Router 4 is off to the side, and 9 has no links.
-const topology = "from,to,cost\n1,2,2\n1,3,3\n1,4,2\n9,,\n"
-const sources = "set,router\ntv,1\n"
-const receivers = "set,router\ntv,2\ntv,3\n"
-const candidates = "candidate,router\nannex,9\nlibrary,3\nside,4\npair,2\npair,3\n"
-
-fn add_study(
-  client: TestClient,
-  title: Str = "Core",
-  more_candidates: Str = "",
-  outages: Str? = none,
-) -> Reply {
-  send_form(
-    client,
-    "/studies",
-    title,
-    [
-      ("topology", topology),
-      ("sources", sources),
-      ("receivers", receivers),
-      ("candidates", "{candidates}{more_candidates}"),
-    ],
-    outages,
-  )
-}
 
 test "a bad upload is refused with its reason, and nothing is saved" with scenarios {
   with_server(() => {
@@ -51,11 +28,11 @@ test "a bad upload is refused with its reason, and nothing is saved" with scenar
     expect refused.status() == 400
     expect refused.text_at("message") == "topology.cost: must be 1 to 16777215, on line 2"
     expect send_form(north, "/studies", none, []).text_at("message") == "title: is needed"
-    expect add_study(north, "").text_at("message") == "title: is needed"
-    expect add_study(north, "a".repeat(201)).text_at("message")
+    expect add_study(north, star, "").text_at("message") == "title: is needed"
+    expect add_study(north, star, "a".repeat(201)).text_at("message")
       == "title: must be at most 200 bytes"
     expect north.post("/studies", "\{}").status() == 415
-    expect add_study(anonymous()).status() == 401
+    expect add_study(anonymous(), star).status() == 401
     expect north.get("/studies").int_at("studies.size") == 0
   })
 }
@@ -63,10 +40,11 @@ test "a bad upload is refused with its reason, and nothing is saved" with scenar
 test "a study is saved once for each idempotency key, and survives a crash" with scenarios {
   with_server(() => {
     north = sign_up("north")
-    expect add_study(north.with_header("idempotency-key", "k")).status() == 202
+    expect add_study(north.with_header("idempotency-key", "k"), star).status() == 202
 
     // The server library keeps no response to a multipart form.
-    expect add_study(north.with_header("idempotency-key", "k")).text_at("error") == "already_done"
+    expect add_study(north.with_header("idempotency-key", "k"), star).text_at("error")
+      == "already_done"
 
     kill()
     start([])
@@ -77,27 +55,19 @@ test "a study is saved once for each idempotency key, and survives a crash" with
 test "a study is queued, and then done" with scenarios {
   with_server(() => {
     north = sign_up("north")
-    accepted = add_study(north)
+    accepted = add_study(north, star)
     expect accepted.text_at("status") == "queued"
     expect becomes_true(5s, () => is_done(north, accepted.text_at("id")))
   })
 }
 
-const first_ranking: List<Text> = [
-  "rank,candidate,status,worst_stretch,total_cost,cut_off_pairs",
-  "1,pair,reachable,1.0000,5,0",
-  "2,side,reachable,3.0000,13,0",
-  "3,library,reachable,4.0000,11,0",
-  "4,annex,unreachable,,,2",
-]
-
 test "the ranking is downloaded as CSV, by its own campus alone" with scenarios {
   with_server(() => {
     north = sign_up("north")
-    path = "{finished(north, add_study(north))}/ranking.csv"
-    expect sheet(north, path) == first_ranking
-    expect sign_up("south").get(path).status() == 404
-    expect anonymous().get(path).status() == 401
+    study = finished(north, add_study(north, star))
+    expect ranks(north, study) == star_ranks
+    expect sign_up("south").get("{study}/ranking.csv").status() == 404
+    expect anonymous().get("{study}/ranking.csv").status() == 401
   })
 }
 
@@ -105,7 +75,7 @@ test "each receiver's stretch is downloaded for the best candidate, or a chosen 
     with scenarios {
   with_server(() => {
     north = sign_up("north")
-    path = "{finished(north, add_study(north))}/receivers.csv"
+    path = "{finished(north, add_study(north, star))}/receivers.csv"
     expect sheet(north, path) == [
       "candidate,set,source,receiver,status,rp,path_cost,shortest_cost,stretch",
       "pair,tv,1,2,routed,2,2,2,1.0000",
@@ -125,7 +95,7 @@ test "a candidate is found by the name that was uploaded, or the one that the ra
   with_server(() => {
     name = each("10.0.0.1", "007", "3-4", "=rp", "'=rp", "'tis")
     north = sign_up("north")
-    path = finished(north, add_study(north, more_candidates: "{name},1"))
+    path = finished(north, add_study(north, star.plus_candidates("{name},1")))
     shown = csv.rows(sheet(north, "{path}/ranking.csv")[1], ',')[0][1]
     for asked in [name, shown] {
       rows = sheet(north, "{path}/receivers.csv?candidate={asked.percent_encode()}")
@@ -137,7 +107,7 @@ test "a candidate is found by the name that was uploaded, or the one that the ra
 test "a name that was uploaded comes before one that's only shown that way" with scenarios {
   with_server(() => {
     north = sign_up("north")
-    path = finished(north, add_study(north, more_candidates: "007,1\n'007,4"))
+    path = finished(north, add_study(north, star.plus_candidates("007,1\n'007,4")))
     for (name, rp) in [("007", "1"), ("%27007", "4")] {
       expect csv.rows(sheet(north, "{path}/receivers.csv?candidate={name}")[1], ',')[0][5] == rp
     }
@@ -148,64 +118,33 @@ test "a study has no ranking until it's done" with scenarios {
   with_server(() => {
     north = sign_up("north")
     set_disk_fault(:slow(2s))
-    id = add_study(north).text_at("id")
+    id = add_study(north, star).text_at("id")
     early = north.get("/studies/{id}/ranking.csv")
     expect early.status() == 409 and early.text_at("error") == "not_ready"
   })
 }
 
-// Sends a topology in which router 9 has gained links, and router 4 has lost its own.
-fn rerun(client: TestClient, path: Str) -> Reply {
-  changed = "from,to,cost\n1,2,2\n1,3,3\n1,9,1\n9,2,1\n9,3,2\n4,,\n"
-  send_form(client, "{path}/rerun", none, [("topology", changed)])
-}
-
-const second_ranking: List<Text> = [
-  "rank,candidate,status,worst_stretch,total_cost,cut_off_pairs",
-  "1,annex,reachable,1.0000,5,0",
-  "2,pair,reachable,1.0000,5,0",
-  "3,library,reachable,3.0000,9,0",
-  "4,side,unreachable,,,2",
-]
-
 test "a rerun ranks the changed topology, and leaves the first study as it was" with scenarios {
   with_server(() => {
     north = sign_up("north")
-    first = finished(north, add_study(north, "Spring"))
-    accepted = rerun(north, first)
+    first = finished(north, add_study(north, star, "Spring"))
+    accepted = rerun(north, first, rewiring)
     expect accepted.text_at("title") == "Spring"
     expect "/studies/{accepted.text_at("rerun_of")}" == first
-    expect sheet(north, "{finished(north, accepted)}/ranking.csv") == second_ranking
-    expect sheet(north, "{first}/ranking.csv") == first_ranking
+    expect ranks(north, finished(north, accepted)) == rewired_ranks
+    expect ranks(north, first) == star_ranks
     expect north.get("/studies").text_at("studies.0.id") == accepted.text_at("id")
-    expect send_form(north, "{first}/rerun", "Fall", []).text_at("title") == "Fall"
-    expect rerun(sign_up("south"), first).status() == 404
+    expect rerun(north, first, title: "Fall").text_at("title") == "Fall"
+    expect rerun(sign_up("south"), first, rewiring).status() == 404
   })
-}
-
-const base_links = "1,2,2\n1,3,3\n1,4,2\n"
-
-// Uploads these lines as the topology, with every candidate but the annex.
-fn send_links(
-  client: TestClient,
-  links: Str,
-  title: Str = "Core",
-  path: Str = "/studies",
-) -> Reply {
-  send_form(client, path, title, [
-    ("topology", "from,to,cost\n{links}"),
-    ("sources", sources),
-    ("receivers", receivers),
-    ("candidates", "candidate,router\nlibrary,3\nside,4\npair,2\npair,3\n"),
-  ])
 }
 
 test "a topology is ranked as before if its cheapest lines each way agree" with scenarios {
   with_server(() => {
     added = each("", "2,1,2\n3,1,3\n4,1,2", "1,2,9\n2,1,50\n2,1,2\n4,4,1\n4,4,5", "1,2,100")
     north = sign_up("north")
-    path = finished(north, send_links(north, "{base_links}{added}"))
-    expect sheet(north, "{path}/ranking.csv") == first_ranking[..4]
+    path = finished(north, add_study(north, connected_star.plus_links(added)))
+    expect ranks(north, path) == star_ranks[..3]
   })
 }
 
@@ -213,18 +152,26 @@ test "an upload or a rerun whose two directions disagree is refused, and nothing
     with scenarios {
   with_server(() => {
     north = sign_up("north")
-    first = finished(north, send_links(north, "{base_links}2,1,2\n3,1,3\n4,1,2"))
+    first = finished(north, add_study(north, connected_star.plus_links("2,1,2\n3,1,3\n4,1,2")))
     listed = north.get("/studies").body
-    for (links, reason) in [
-      ("{base_links}2,1,100", "1 to 2 costs 2, but 2 to 1 costs 100, and 1 pair disagrees"),
-      ("{base_links}1,2,9\n2,1,9", "1 to 2 costs 2, but 2 to 1 costs 9, and 1 pair disagrees"),
+    for (sample, reason) in [
       (
-        "4,1,7\n1,4,2\n3,1,1\n3,1,8\n1,3,3\n1,2,2",
+        connected_star.plus_links("2,1,100"),
+        "1 to 2 costs 2, but 2 to 1 costs 100, and 1 pair disagrees",
+      ),
+      (
+        connected_star.plus_links("1,2,9\n2,1,9"),
+        "1 to 2 costs 2, but 2 to 1 costs 9, and 1 pair disagrees",
+      ),
+      (
+        Sample {
+          ..connected_star,
+          topology: "from,to,cost\n4,1,7\n1,4,2\n3,1,1\n3,1,8\n1,3,3\n1,2,2",
+        },
         "1 to 3 costs 3, but 3 to 1 costs 1, and 2 pairs disagree",
       ),
     ] {
-      for path in ["/studies", "{first}/rerun"] {
-        refused = send_links(north, links, path: path)
+      for refused in [add_study(north, sample), rerun(north, first, sample.files(), "Core")] {
         expect refused.status() == 400 and refused.text_at("error") == "bad_request"
         expect refused.text_at("field") == "topology"
         expect refused.text_at("message")
@@ -254,9 +201,9 @@ test "a study keeps the title, creation time and rerun_of that it was accepted w
   with_server(() => {
     north = sign_up("north")
     set_disk_fault(:slow(1s))  // So each is accepted, and is done, at a time of its own.
-    spring = send_links(north, base_links, "Spring")
+    spring = add_study(north, connected_star, "Spring")
     first = finished(north, spring)
-    fall = send_form(north, "{first}/rerun", "Fall", [])
+    fall = rerun(north, first, title: "Fall")
     _ = finished(north, fall)
     set_disk_fault(:ok)
     expect spring.text_at("title") == "Spring" and not spring.contains("rerun_of")
@@ -278,12 +225,11 @@ test "studies that run at the same time each get the ranking of their own files"
   with_server(() => {
     campuses = [sign_up("north"), sign_up("south")]
     replies = simulate(only: [], () => {
-      sent = tasks.map_index(4, i => send_form(campuses[i % 2], "/studies", "Core", [
-        ("topology", "from,to,cost\n1,2,{i + 1}\n1,3,10\n"),
-        ("sources", sources),
-        ("receivers", receivers),
-        ("candidates", "candidate,router\nrp,1\n"),
-      ]))
+      sent = tasks.map_index(4, i => add_study(campuses[i % 2], Sample {
+        ..star,
+        topology: "from,to,cost\n1,2,{i + 1}\n1,3,10\n",
+        candidates: "candidate,router\nrp,1\n",
+      }))
 
       wait(1s)
       sent
@@ -291,8 +237,7 @@ test "studies that run at the same time each get the ranking of their own files"
 
     for i, accepted in replies {
       path = finished(campuses[i % 2], accepted)
-      expect sheet(campuses[i % 2], "{path}/ranking.csv")[1..]
-        == ["1,rp,reachable,1.0000,{i + 11},0"]
+      expect ranks(campuses[i % 2], path) == ["1,rp,reachable,1.0000,{i + 11},0"]
       expect sheet(campuses[i % 2], "{path}/receivers.csv")[1]
         == "rp,tv,1,2,routed,1,{i + 1},{i + 1},1.0000"
     }
@@ -302,11 +247,11 @@ test "studies that run at the same time each get the ranking of their own files"
 test "a deleted study leaves nothing, and its rerun stays" with scenarios {
   with_server(() => {
     north = sign_up("north")
-    first = finished(north, add_study(north))
-    second = finished(north, rerun(north, first))
+    first = finished(north, add_study(north, star))
+    second = finished(north, rerun(north, first, rewiring))
     expect north.delete(first).status() == 204
     expect north.get(first).status() == 404 and north.get("{first}/ranking.csv").status() == 404
-    expect sheet(north, "{second}/ranking.csv") == second_ranking
+    expect ranks(north, second) == rewired_ranks
     expect count_stored_rows() == 3
   })
 }
@@ -316,14 +261,16 @@ test "a study may be deleted twice and rerun, all while it's being worked on" wi
   with_server(() => {
     north = sign_up("north")
     replies = simulate(only: [], () => {
-      path = "/studies/{add_study(north).text_at("id")}"
-      tasks.map_index(3, i => if i == 0 { rerun(north, path) } else { north.delete(path) })
+      path = "/studies/{add_study(north, star).text_at("id")}"
+      tasks.map_index(3, i => {
+        if i == 0 { rerun(north, path, rewiring) } else { north.delete(path) }
+      })
     })
 
     expect replies[1..].map(reply => reply.status()).sorted() == [204, 404]
     wait(5s)
     if replies[0].status() == 202 {
-      expect sheet(north, "{finished(north, replies[0])}/ranking.csv") == second_ranking
+      expect ranks(north, finished(north, replies[0])) == rewired_ranks
       expect count_stored_rows() == 3
     } else {
       expect replies[0].status() == 404 and count_stored_rows() == 0
@@ -334,9 +281,9 @@ test "a study may be deleted twice and rerun, all while it's being worked on" wi
 test "a campus that leaves while its study is queued leaves nothing" with scenarios {
   with_server(() => {
     north = sign_up("north")
-    _ = finished(north, add_study(north))
+    _ = finished(north, add_study(north, star))
     simulate(only: [], () => {
-      expect add_study(north).status() == 202 and north.delete("/me").status() == 204
+      expect add_study(north, star).status() == 202 and north.delete("/me").status() == 204
     })
 
     expect becomes_true(1m, () => count_stored_rows() == 0)
@@ -352,21 +299,21 @@ test "whatever fails, an accepted study is finished and a retry doesn't add it t
     campuses = [sign_up("north"), sign_up("south")].map(c => c.with_header("idempotency-key", "k"))
     asked = ["none", "all"]
     replies = simulate(() => {
-      sent = tasks.map_index(2, i => add_study(campuses[i], outages: asked[i]))
+      sent = tasks.map_index(2, i => add_study(campuses[i], star, outages: asked[i]))
       wait(1s)  // The workers save their results here, so faults reach those too.
       sent
     })
 
     for i, campus in campuses {
       // A client that got no reply can't tell if its study was saved, so it tries again.
-      if replies[i].end is not :status(202) { _ = add_study(campus, outages: asked[i]) }
+      if replies[i].end is not :status(202) { _ = add_study(campus, star, outages: asked[i]) }
 
       saved = campus.get("/studies")
       expect saved.int_at("studies.size") == 1
       id = saved.text_at("studies.0.id")
       if replies[i].end is :status(202) { expect replies[i].text_at("id") == id }
       expect becomes_true(2m, () => is_done(campus, id))
-      expect sheet(campus, "/studies/{id}/ranking.csv") == first_ranking
+      expect ranks(campus, "/studies/{id}") == star_ranks
       if asked[i] == "all" {
         expect sheet(campus, "/studies/{id}/outages.csv")[1..].size == 3 + 5
       }
@@ -385,7 +332,7 @@ fn with_backlogs(scenario: fn(TestClient, TestClient, TestClient)) {
     (north, south, east) = (sign_up("north"), sign_up("south"), sign_up("east"))
     set_disk_fault(:slow(1s))
     for campus in [north, south] {
-      expect tasks.map_index(backlog, _ => add_study(campus).status()).all(status => status == 202)
+      expect tasks.map_index(backlog, _ => add_study(campus, star).status()).all(it => it == 202)
     }
 
     scenario(north, south, east)
@@ -411,7 +358,7 @@ test "two campuses with backlogs take turns at the workers" with scenarios {
 // The limit of two workers for a campus isn't enough here, since two backlogs can fill all three.
 test "a third campus doesn't wait for two others' backlogs" with scenarios {
   with_backlogs((north, south, east) => {
-    id = add_study(east).text_at("id")
+    id = add_study(east, star).text_at("id")
     expect becomes_true(4s, () => is_done(east, id))
     expect count_done(north) < backlog / 2 and count_done(south) < backlog / 2
   })
@@ -421,7 +368,7 @@ test "a campus that's alone still leaves a worker free" with scenarios {
   with_server(() => {
     north = sign_up("north")
     set_disk_fault(:slow(1s))
-    expect tasks.map_index(backlog, _ => add_study(north).status()).all(status => status == 202)
+    expect tasks.map_index(backlog, _ => add_study(north, star).status()).all(it => it == 202)
     wait(2500ms)
     done = count_done(north)
     wait(5s)
@@ -437,7 +384,7 @@ test "a campus can't pile up jobs by adding studies and deleting them" with scen
     set_disk_fault(:slow(1s))
     var accepted = List<Int>()
     for _ in 0..12 {
-      replies = tasks.map_index(100, _ => add_study(north))
+      replies = tasks.map_index(100, _ => add_study(north, star))
       ids = replies.filter(reply => reply.status() == 202).map(reply => reply.text_at("id"))
       expect replies.all(reply => reply.status() == 202 or reply.text_at("error") == "busy")
       expect tasks.map(ids, id => north.delete("/studies/{id}").status()).all(it => it == 204)
@@ -447,35 +394,12 @@ test "a campus can't pile up jobs by adding studies and deleting them" with scen
     // It may still delete a full backlog, and queue another.
     expect accepted[..10].all(count => count == 100)
     expect count_jobs() <= 1_000
-    expect add_study(south).status() == 202
+    expect add_study(south, star).status() == 202
 
     set_disk_fault(:ok)
     expect becomes_true(1m, () => count_jobs() == 0)
-    _ = finished(north, add_study(north))
+    _ = finished(north, add_study(north, star))
   })
-}
-
-// Routers 1 to 4 make a ring, and 5 hangs off 3.
-const ring = "from,to,cost\n1,2,1\n2,3,1\n1,4,2\n3,4,2\n3,5,1\n"
-const ring_candidates = "candidate,router\ncore,2\nedge,4\npair,2\npair,4\n"
-
-fn ring_files(links: Str = ring, placements: Str = ring_candidates) -> List<(Str, Str)> {
-  [
-    ("topology", links),
-    ("sources", "set,router\ntv,1\n"),
-    ("receivers", "set,router\ntv,3\ntv,5\n"),
-    ("candidates", placements),
-  ]
-}
-
-fn add_ring(
-  client: TestClient,
-  outages: Str?,
-  more_links: Str = "",
-  more_candidates: Str = "",
-) -> Reply {
-  (links, placements) = ("{ring}{more_links}", "{ring_candidates}{more_candidates}")
-  send_form(client, "/studies", "Ring", ring_files(links, placements), outages)
 }
 
 test "every reply shows a study's outages, which don't change its first two downloads"
@@ -490,13 +414,11 @@ test "every reply shows a study's outages, which don't change its first two down
       ("all", "all"),
     ]
     for (sent, shown) in cases {
-      accepted = add_ring(north, sent)
+      accepted = add_study(north, ring, outages: sent)
       path = finished(north, accepted)
       expect accepted.text_at("outages") == shown and north.get(path).text_at("outages") == shown
       expect north.get("/studies").text_at("studies.0.outages") == shown
-      expect sheet(north, "{path}/ranking.csv")[1..] == [
-        "1,core,reachable,1.0000,5,0", "2,pair,reachable,1.0000,5,0", "3,edge,reachable,2.0000,9,0",
-      ]
+      expect ranks(north, path) == ring_ranks
       expect sheet(north, "{path}/receivers.csv")[1..]
         == ["core,tv,1,3,routed,2,2,2,1.0000", "core,tv,1,5,routed,2,3,3,1.0000"]
     }
@@ -506,25 +428,25 @@ test "every reply shows a study's outages, which don't change its first two down
 test "a rerun keeps its outages, unless it names others" with scenarios {
   with_server(() => {
     north = sign_up("north")
-    path = "{finished(north, add_ring(north, "all"))}/rerun"
-    expect send_form(north, path, "Fall", []).text_at("outages") == "all"
-    expect send_form(north, path, none, [], "").text_at("outages") == "all"
-    expect send_form(north, path, none, [], "none").text_at("outages") == "none"
+    base = finished(north, add_study(north, ring, outages: "all"))
+    expect rerun(north, base, title: "Fall").text_at("outages") == "all"
+    expect rerun(north, base, outages: "").text_at("outages") == "all"
+    expect rerun(north, base, outages: "none").text_at("outages") == "none"
   })
 }
 
 test "outages that are unknown or too many are refused, and nothing is saved" with scenarios {
   with_server(() => {
     north = sign_up("north")
-    path = "{finished(north, add_ring(north, "all"))}/rerun"
+    base = finished(north, add_study(north, ring, outages: "all"))
     links = List.filled_by(9_000, i => "{i + 1},{i + 2},1\n").join("")
     many = List.filled_by(5, i => "rp,{i + 1}\n").join("")
     for refused in [
-      add_ring(north, "routers"),
-      send_form(north, path, none, [], "routers"),
-      send_form(north, path, none, [("outages", "all")]),
-      add_ring(north, "links", links, many),
-      send_form(north, path, none, [("topology", "from,to,cost\n{links}")]),
+      add_study(north, ring, outages: "routers"),
+      rerun(north, base, outages: "routers"),
+      rerun(north, base, [("outages", "all")]),
+      add_study(north, ring.plus_links(links).plus_candidates(many), outages: "links"),
+      rerun(north, base, [("topology", "from,to,cost\n{links}")]),
     ] {
       expect refused.status() == 400 and refused.text_at("field") == "outages"
     }
@@ -557,7 +479,8 @@ const ring_outages: List<Text> = [
 test "resilience.csv and outages.csv are downloaded, by their own campus alone" with scenarios {
   with_server(() => {
     (north, south) = (sign_up("north"), sign_up("south"))
-    path = finished(north, add_ring(north, "all", each("", "2,1,1\n1,2,7\n4,4,3\n")))
+    sample = ring.plus_links(each("", "2,1,1\n1,2,7\n4,4,3\n"))
+    path = finished(north, add_study(north, sample, outages: "all"))
     expect sheet(north, "{path}/resilience.csv") == ring_resilience
     expect sheet(north, "{path}/outages.csv") == ring_outages
 
@@ -576,7 +499,7 @@ test "resilience.csv and outages.csv are downloaded, by their own campus alone" 
 test "receivers.csv shows every pair under one of the study's outages" with scenarios {
   with_server(() => {
     north = sign_up("north")
-    path = "{finished(north, add_ring(north, "all"))}/receivers.csv"
+    path = "{finished(north, add_study(north, ring, outages: "all"))}/receivers.csv"
     expect sheet(north, "{path}?candidate=pair&outage=link-2-3")[1..]
       == ["pair,tv,1,3,routed,4,4,4,1.0000", "pair,tv,1,5,routed,4,5,5,1.0000"]
     expect sheet(north, "{path}?outage=router-2")[1..]
@@ -589,7 +512,7 @@ test "receivers.csv shows every pair under one of the study's outages" with scen
     }
 
     expect sign_up("south").get("{path}?outage=link-1-2").status() == 404
-    untried = finished(north, add_ring(north, "none"))
+    untried = finished(north, add_study(north, ring, outages: "none"))
     expect north.get("{untried}/receivers.csv?outage=link-1-2").status() == 404
   })
 }
@@ -597,8 +520,8 @@ test "receivers.csv shows every pair under one of the study's outages" with scen
 test "a rerun with links tries no routers, and leaves the first study as it was" with scenarios {
   with_server(() => {
     north = sign_up("north")
-    first = finished(north, add_ring(north, "all"))
-    second = finished(north, send_form(north, "{first}/rerun", none, [], "links"))
+    first = finished(north, add_study(north, ring, outages: "all"))
+    second = finished(north, rerun(north, first, outages: "links"))
     expect sheet(north, "{second}/resilience.csv")[1..] == [
       "1,core,reachable,0,1.5000,link-1-2",
       "2,pair,reachable,0,1.5000,link-1-2",
@@ -606,7 +529,7 @@ test "a rerun with links tries no routers, and leaves the first study as it was"
     ]
     expect sheet(north, "{second}/outages.csv") == ring_outages[..6]
     expect north.get("{second}/receivers.csv?outage=router-2").status() == 404
-    expect send_form(north, "{second}/rerun", "Fall", []).text_at("outages") == "links"
+    expect rerun(north, second, title: "Fall").text_at("outages") == "links"
 
     if each(false, true) {
       kill()
@@ -623,7 +546,8 @@ test "a candidate that no outage worsens names none, and an unreachable one has 
     with scenarios {
   with_server(() => {
     north = sign_up("north")
-    path = finished(north, add_ring(north, "all", "9,,\n", "stub,5\nhome,1\nannex,9\n"))
+    sample = ring.plus_links("9,,\n").plus_candidates("stub,5\nhome,1\nannex,9\n")
+    path = finished(north, add_study(north, sample, outages: "all"))
     expect sheet(north, "{path}/resilience.csv")[1..] == [
       "1,home,reachable,0,1.0000,",
       "2,pair,reachable,0,1.5000,link-1-2",
@@ -642,7 +566,7 @@ test "a candidate that no outage worsens names none, and an unreachable one has 
 test "outages.csv finds a candidate by the name that a sheet shows, too" with scenarios {
   with_server(() => {
     north = sign_up("north")
-    path = finished(north, add_ring(north, "links", more_candidates: "007,4\n"))
+    path = finished(north, add_study(north, ring.plus_candidates("007,4\n"), outages: "links"))
     rows = sheet(north, "{path}/outages.csv?candidate={each("007", "%27007")}")
     expect csv.rows(rows[2], ',')[0] == ["'007", "link-1-4", "reachable", "3.0000", "13", "0", "0"]
   })
@@ -653,13 +577,13 @@ test "no download comes before the study is done, and the new ones never come wi
   with_server(() => {
     north = sign_up("north")
     set_disk_fault(:slow(2s))
-    tried = add_ring(north, "all")
+    tried = add_study(north, ring, outages: "all")
     for name in ["ranking.csv", "receivers.csv?outage=link-1-2", "resilience.csv", "outages.csv"] {
       early = north.get("/studies/{tried.text_at("id")}/{name}")
       expect early.status() == 409 and early.text_at("error") == "not_ready"
     }
 
-    untried = add_ring(north, "none")
+    untried = add_study(north, ring, outages: "none")
     for status in ["queued", "done"] {
       path = "/studies/{untried.text_at("id")}"
       expect becomes_true(10s, () => north.get(path).text_at("status") == status)
@@ -678,7 +602,10 @@ test "studies that run at the same time each get the outages of their own files"
   with_server(() => {
     campuses = [sign_up("north"), sign_up("south")]
     replies = simulate(only: [], () => {
-      sent = tasks.map_index(4, i => add_ring(campuses[i % 2], "all", "1,5,{10 + i}\n"))
+      sent = tasks.map_index(4, i => {
+        add_study(campuses[i % 2], ring.plus_links("1,5,{10 + i}\n"), outages: "all")
+      })
+
       wait(1s)
       sent
     })
@@ -694,8 +621,8 @@ test "studies that run at the same time each get the outages of their own files"
 test "a study's outages go when it's deleted, or its campus leaves" with scenarios {
   with_server(() => {
     north = sign_up("north")
-    path = finished(north, add_ring(north, "all"))
-    _ = finished(north, add_ring(north, "links"))
+    path = finished(north, add_study(north, ring, outages: "all"))
+    _ = finished(north, add_study(north, ring, outages: "links"))
     expect north.delete(path).status() == 204 and count_stored_rows() == 4
     expect north.get("{path}/resilience.csv").status() == 404
     expect north.delete("/me").status() == 204
@@ -707,28 +634,26 @@ test "a rerun sets a link's cost, in place of every earlier line, and leaves the
     with scenarios {
   with_server(() => {
     north = sign_up("north")
-    base = finished(north, add_ring(north, none, each("", "1,2,3\n")))
+    base = finished(north, add_study(north, ring.plus_links(each("", "1,2,3\n"))))
     changed = finished(north, send_changes(north, base, each("1,2,9", "1,2,12\n1,2,9")))
     expect ranks(north, changed) == [
       "1,edge,reachable,1.0000,9,0", "2,core,reachable,1.5000,13,0", "3,pair,reachable,1.5000,13,0",
     ]
-    expect ranks(north, base) == [
-      "1,core,reachable,1.0000,5,0", "2,pair,reachable,1.0000,5,0", "3,edge,reachable,2.0000,9,0",
-    ]
+    expect ranks(north, base) == ring_ranks
   })
 }
 
 test "link changes add up, even once the base is deleted and the server restarts" with scenarios {
   with_server(() => {
     north = sign_up("north")
-    base = finished(north, add_ring(north, none))
+    base = finished(north, add_study(north, ring))
     first = finished(north, send_changes(north, base, "1,2,9"))
     expect north.delete(base).status() == 204
     kill()
     start([])
 
     second = finished(north, send_changes(north, first, "1,4,20"))
-    third = finished(north, send_form(north, "{second}/rerun", "Fall", []))
+    third = finished(north, rerun(north, second, title: "Fall"))
     for study in [second, third] {
       expect ranks(north, study) == [
         "1,core,reachable,1.0000,21,0",
@@ -746,7 +671,7 @@ fn outage_names(client: TestClient, study: Str) -> List<Text> {
 test "a rerun removes a link, and keeps the router that's left with none" with scenarios {
   with_server(() => {
     north = sign_up("north")
-    base = finished(north, add_ring(north, none))
+    base = finished(north, add_study(north, ring))
     changed = finished(north, send_changes(north, base, "5,3,", outages: "all"))
     expect ranks(north, changed)
       == ["1,core,unreachable,,,1", "2,edge,unreachable,,,1", "3,pair,unreachable,,,1"]
@@ -760,7 +685,7 @@ test "a rerun removes a link, and keeps the router that's left with none" with s
 test "a rerun adds a link to a new router, which its other files may name" with scenarios {
   with_server(() => {
     north = sign_up("north")
-    base = finished(north, add_ring(north, none))
+    base = finished(north, add_study(north, ring))
     accepted = send_changes(north, base, "4,6,1", [("receivers", "set,router\ntv,3\ntv,5\ntv,6")])
     changed = finished(north, accepted)
     expect ranks(north, changed) == [
@@ -773,7 +698,7 @@ test "a rerun adds a link to a new router, which its other files may name" with 
 test "a rerun moves a link, with its lines in either order" with scenarios {
   with_server(() => {
     north = sign_up("north")
-    base = finished(north, add_ring(north, none))
+    base = finished(north, add_study(north, ring))
     changes = each("3,5,\n4,5,1", "4,5,1\n3,5,")
     changed = finished(north, send_changes(north, base, changes, outages: "links"))
     expect ranks(north, changed) == [
@@ -792,16 +717,16 @@ test "a rerun moves a link, with its lines in either order" with scenarios {
 test "link changes that can't be made are refused, and nothing is saved" with scenarios {
   with_server(() => {
     north = sign_up("north")
-    base = finished(north, add_ring(north, none))
+    base = finished(north, add_study(north, ring))
     listed = north.get("/studies").body
-    first_upload = ring_files() + [("link_changes", "from,to,cost\n1,2,9")]
+    first_upload = ring.files() + [("link_changes", "from,to,cost\n1,2,9")]
     for (refused, field) in [
       (send_changes(north, base, "1,3,"), "link_changes"),
       (send_changes(north, base, "2,2,5"), "link_changes"),
       (send_changes(north, base, "9,,"), "link_changes"),
       (send_changes(north, base, "1,2,\n1,2,5"), "link_changes"),
       (send_changes(north, base, ""), "link_changes"),
-      (send_changes(north, base, "1,2,9", ring_files()[..1]), "link_changes"),
+      (send_changes(north, base, "1,2,9", ring.files()[..1]), "link_changes"),
       (send_form(north, "/studies", "Ring", first_upload), "link_changes"),
       (send_changes(north, base, "1,2,0"), "link_changes.cost"),
       (send_changes(north, base, "1,2,9\n2,1,5"), "topology"),
@@ -841,16 +766,16 @@ test "a chain of drawn link changes has the downloads of a topology that's edite
   set_time_limit(2m)
   with_server(() => {
     north = sign_up("north")
-    var study = finished(north, add_ring(north, "all")), links = input_files.topology(ring)
-    var compared = 0
+    var study = finished(north, add_study(north, ring, outages: "all"))
+    var links = input_files.topology(ring.topology), compared = 0
     for seed in 0..20 {
       edits = model.any_edits(u32(seed), links)
       lines = edits.map(((from, to, cost)) => "{from},{to},{cost.map(it => "{it}") else ""}")
       accepted = send_changes(north, study, lines.join("\n"))
       edited = model.edited_by_hand(links, edits)
       if edited is some(by_hand) and model.disagreements(by_hand).is_empty() {
-        file = as_file(by_hand)
-        uploaded = finished(north, send_form(north, "/studies", "Ring", ring_files(file), "all"))
+        sample = Sample { ..ring, topology: as_file(by_hand) }
+        uploaded = finished(north, add_study(north, sample, outages: "all"))
         study = finished(north, accepted)
         expect every_download(north, study) == every_download(north, uploaded)
         links = by_hand
@@ -869,7 +794,7 @@ test "reruns that change one study at the same time, while it's deleted, each ge
     with scenarios {
   with_server(() => {
     north = sign_up("north")
-    base = finished(north, add_ring(north, none))
+    base = finished(north, add_study(north, ring))
     cases = [("1,2,2", 7), ("2,3,", 13), ("3,5,4", 8)]
     replies = simulate(only: [], () => tasks.map_index(4, i => {
       if i == 3 { north.delete(base) } else { send_changes(north, base, cases[i].0) }
@@ -886,10 +811,6 @@ test "reruns that change one study at the same time, while it's deleted, each ge
   })
 }
 
-const ring_ranks: List<Text> = [
-  "1,core,reachable,1.0000,5,0", "2,pair,reachable,1.0000,5,0", "3,edge,reachable,2.0000,9,0",
-]
-
 fn expect_line_break(refused: Reply, file: Str, line: Int) {
   expect refused.status() == 400 and refused.text_at("field") == file
   expect refused.text_at("message")
@@ -901,11 +822,11 @@ test "ditto marks in a topology are refused, unless they're quoted as a spreadsh
   with_server(() => {
     north = sign_up("north")
     typed = "from,to,cost,note\n2,3,1,fibre\n3,4,2,\"\n1,2,1,\"\n1,4,2,copper\n3,5,1,copper\n"
-    expect_line_break(send_form(north, "/studies", "Ring", ring_files(typed)), "topology", 3)
+    expect_line_break(add_study(north, Sample { ..ring, topology: typed }), "topology", 3)
     expect count_stored_rows() == 0 and count_jobs() == 0
 
     saved = typed.replace(`"`, `""""`)
-    path = finished(north, send_form(north, "/studies", "Ring", ring_files(saved)))
+    path = finished(north, add_study(north, Sample { ..ring, topology: saved }))
     expect ranks(north, path) == ring_ranks
   })
 }
@@ -913,14 +834,14 @@ test "ditto marks in a topology are refused, unless they're quoted as a spreadsh
 test "ditto marks in a rerun's files are refused" with scenarios {
   with_server(() => {
     north = sign_up("north")
-    base = finished(north, add_ring(north, none))
+    base = finished(north, add_study(north, ring))
     for (file, text) in [
       ("candidates", "candidate,router,note\nedge,4,\"\ncore,2,\"\npair,2,x"),
       ("sources", "set,router,note\ntv,1,\"\ntv,2,\""),
       ("receivers", "set,router,note\ntv,5,\"\ntv,3,\""),
       ("link_changes", "from,to,note,cost\n3,5,\",1\n1,2,\",9"),
     ] {
-      expect_line_break(send_form(north, "{base}/rerun", none, [(file, text)]), file, 2)
+      expect_line_break(rerun(north, base, [(file, text)]), file, 2)
     }
 
     expect count_stored_rows() == 3 and count_jobs() == 0
@@ -935,7 +856,7 @@ fn expect_unknown_parameter(refused: Reply, name: Str) {
 test "a misspelt query is refused, and one that's right or blank gives its sheet" with scenarios {
   with_server(() => {
     north = sign_up("north")
-    path = finished(north, add_ring(north, "all"))
+    path = finished(north, add_study(north, ring, outages: "all"))
     for (download, name) in [
       ("receivers.csv?outages=link-1-2", "outages"),
       ("receivers.csv?canddate=edge", "canddate"),
@@ -959,7 +880,7 @@ test "a misspelt query is refused, and one that's right or blank gives its sheet
 test "every part of a download's query changes its sheet, or is refused by name" with scenarios {
   with_server(() => {
     north = sign_up("north")
-    study = finished(north, add_ring(north, "all"))
+    study = finished(north, add_study(north, ring, outages: "all"))
     downloads = scenarios.served_routes().filter(((_, path)) => path.ends_with(".csv"))
     expect downloads.size >= 4
     var taken = List<Text>()
@@ -995,11 +916,12 @@ test "every part of a download's query changes its sheet, or is refused by name"
 
 fn set_up_customer(name: Str) -> Customer {
   (owner, spare) = (sign_up(name), log_in(name))
-  path = finished(owner, add_study(owner, "{name}'s core", "{name},1", outages: "all"))
+  sample = star.plus_candidates("{name},1")
+  path = finished(owner, add_study(owner, sample, "{name}'s core", outages: "all"))
   _ = owner.get("{path}/outages.csv?candidate={name}")
   _ = owner.get("{path}/receivers.csv?outage=link-1-2")
   _ = owner.get("{path}/receivers.csv?candidate={name}")
-  _ = finished(owner, send_form(owner, "{path}/rerun", "{name}'s rerun", [("topology", topology)]))
+  _ = finished(owner, rerun(owner, path, [("topology", star.topology)], "{name}'s rerun"))
   _ = finished(owner, send_changes(owner, path, "1,4,\n4,9,1"))
   Customer { people: [owner], leavers: [(spare, spare.new_request("POST", "/logout", ""))] }
 }
@@ -1023,7 +945,7 @@ test "nobody else can tell that a campus has a study" with scenarios {
     _ = worlds.secretly(
       owner: north,
       outsiders: [south, anonymous()],
-      () => add_study(north, outages: "all"),
+      () => add_study(north, star, outages: "all"),
     )
   })
 }

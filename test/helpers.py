@@ -196,7 +196,7 @@ def largest_study():
 
 
 def base_study():
-    """Returns the ring of src/main.tests."""
+    """Returns the ring of src/scenes/samples.tests."""
     links = [(1, 2, 1), (2, 3, 1), (1, 4, 2), (3, 4, 2), (3, 5, 1)]
     return links, [("tv", 1)], [("tv", 3), ("tv", 5)], [("core", 2), ("edge", 4), ("pair", 2), ("pair", 4)]
 

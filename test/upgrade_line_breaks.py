@@ -2,7 +2,7 @@
 """Starts the built server on data from before cells with line breaks were refused.
 
 data_with_line_breaks/ has the log that commit d2a5883's server wrote, less its padding. North uploaded
-the ring of src/main.tests with a line break in its set's name and in a candidate's, and it was
+the ring of src/scenes/samples.tests with a line break in its set's name and in a candidate's, and it was
 ranked. A ring of 352 routers, with 2,000 candidates and all outages, was still queued.
 """
 import pathlib

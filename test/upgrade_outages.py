@@ -2,7 +2,7 @@
 """Starts the built server on data from before studies had outages.
 
 data_before_outages/ has the log that commit 8814d76's server wrote, less its padding. North uploaded
-the ring of src/main.tests, and it was ranked.
+the ring of src/scenes/samples.tests, and it was ranked.
 """
 import json
 import pathlib

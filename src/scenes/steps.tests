@@ -1,6 +1,7 @@
 // The steps that scenes share. A scene is a test that runs the real server on a simulated network,
 // disk and clock.
 import server/scenarios { Reply, TestClient, anonymous, as_user, becomes_true, stored_rows }
+import ./samples { Sample }
 
 pub fn sign_up(name: Str) -> TestClient {
   as_user(name).with_login(anonymous().post("/join", "name={name}&password={name}+password", :form))
@@ -31,6 +32,27 @@ pub fn send_form(
     .post(path, "{body}--part--\r\n", :bytes)
 }
 
+pub fn add_study(
+  client: TestClient,
+  sample: Sample,
+  title: Str = "Core",
+  outages: Str? = none,
+) -> Reply {
+  send_form(client, "/studies", title, sample.files(), outages)
+}
+
+// `study` is a study's path, as `finished` returns it.
+pub fn rerun(
+  client: TestClient,
+  study: Str,
+  files: [(Str, Str)] = [],
+  title: Str? = none,
+  outages: Str? = none,
+) -> Reply {
+  send_form(client, "{study}/rerun", title, files, outages)
+}
+
+// Reruns the study with these lines as its `link_changes`, beside any other files.
 pub fn send_changes(
   client: TestClient,
   study: Str,
@@ -39,7 +61,7 @@ pub fn send_changes(
   outages: Str? = none,
 ) -> Reply {
   file = "from,to,cost\n{changes}"
-  send_form(client, "{study}/rerun", none, others + [("link_changes", file[..])], outages)
+  rerun(client, study, others + [("link_changes", file[..])], outages: outages)
 }
 
 pub fn is_done(client: TestClient, id: Str) -> Bool {
@@ -59,10 +81,14 @@ pub fn sheet(client: TestClient, path: Str) -> List<Text> {
   reply.body.trim_prefix("\u{feff}").lines().map(line => "{line}")
 }
 
+// Returns the lines under the header of ranking.csv.
 pub fn ranks(client: TestClient, study: Str) -> List<Text> {
-  copy sheet(client, "{study}/ranking.csv")[1..]
+  lines = sheet(client, "{study}/ranking.csv")
+  expect lines[0] == "rank,candidate,status,worst_stretch,total_cost,cut_off_pairs"
+  copy lines[1..]
 }
 
+// A study that's done has three rows, or four with outages.
 pub fn count_stored_rows() -> Int {
   ["studies", "plans", "rankings", "surveys"].sum(name => stored_rows(name).size)
 }

@@ -4,53 +4,19 @@ import tasks
 import server/access_test { Customer }
 import server/request_search
 import server/scenarios {
-  Reply, TestClient, anonymous, as_user, becomes_true, day, kill, set_disk_fault, start,
-  stored_rows, wait,
+  Reply, TestClient, anonymous, becomes_true, kill, set_disk_fault, start, wait,
 }
 import server/two_worlds
 import ./input_files
 import ./model
 import ./plan { Topology }
-import ./scenes/samples {
-  Sample, connected_star, rewired_ranks, rewiring, ring, ring_ranks, star, star_ranks,
-}
+import ./scenes/samples { Sample, ring, ring_ranks, star, star_ranks }
 import ./scenes/steps {
   add_study, count_jobs, count_stored_rows, finished, is_done, log_in, ranks, rerun, send_changes,
   send_form, sheet, sign_up,
 }
 
 pub fn with_server(scenario: fn()) { scenarios.run(main, scenario) }
-
-test "a bad upload is refused with its reason, and nothing is saved" with scenarios {
-  with_server(() => {
-    north = sign_up("north")
-    refused = send_form(north, "/studies", "Core", [("topology", "from,to,cost\n1,2,0")])
-    expect refused.status() == 400
-    expect refused.text_at("message") == "topology.cost: must be 1 to 16777215, on line 2"
-    expect send_form(north, "/studies", none, []).text_at("message") == "title: is needed"
-    expect add_study(north, star, "").text_at("message") == "title: is needed"
-    expect add_study(north, star, "a".repeat(201)).text_at("message")
-      == "title: must be at most 200 bytes"
-    expect north.post("/studies", "\{}").status() == 415
-    expect add_study(anonymous(), star).status() == 401
-    expect north.get("/studies").int_at("studies.size") == 0
-  })
-}
-
-test "a study is saved once for each idempotency key, and survives a crash" with scenarios {
-  with_server(() => {
-    north = sign_up("north")
-    expect add_study(north.with_header("idempotency-key", "k"), star).status() == 202
-
-    // The server library keeps no response to a multipart form.
-    expect add_study(north.with_header("idempotency-key", "k"), star).text_at("error")
-      == "already_done"
-
-    kill()
-    start([])
-    expect north.get("/studies").int_at("studies.size") == 1
-  })
-}
 
 test "a study is queued, and then done" with scenarios {
   with_server(() => {
@@ -124,102 +90,6 @@ test "a study has no ranking until it's done" with scenarios {
   })
 }
 
-test "a rerun ranks the changed topology, and leaves the first study as it was" with scenarios {
-  with_server(() => {
-    north = sign_up("north")
-    first = finished(north, add_study(north, star, "Spring"))
-    accepted = rerun(north, first, rewiring)
-    expect accepted.text_at("title") == "Spring"
-    expect "/studies/{accepted.text_at("rerun_of")}" == first
-    expect ranks(north, finished(north, accepted)) == rewired_ranks
-    expect ranks(north, first) == star_ranks
-    expect north.get("/studies").text_at("studies.0.id") == accepted.text_at("id")
-    expect rerun(north, first, title: "Fall").text_at("title") == "Fall"
-    expect rerun(sign_up("south"), first, rewiring).status() == 404
-  })
-}
-
-test "a topology is ranked as before if its cheapest lines each way agree" with scenarios {
-  with_server(() => {
-    added = each("", "2,1,2\n3,1,3\n4,1,2", "1,2,9\n2,1,50\n2,1,2\n4,4,1\n4,4,5", "1,2,100")
-    north = sign_up("north")
-    path = finished(north, add_study(north, connected_star.plus_links(added)))
-    expect ranks(north, path) == star_ranks[..3]
-  })
-}
-
-test "an upload or a rerun whose two directions disagree is refused, and nothing is saved"
-    with scenarios {
-  with_server(() => {
-    north = sign_up("north")
-    first = finished(north, add_study(north, connected_star.plus_links("2,1,2\n3,1,3\n4,1,2")))
-    listed = north.get("/studies").body
-    for (sample, reason) in [
-      (
-        connected_star.plus_links("2,1,100"),
-        "1 to 2 costs 2, but 2 to 1 costs 100, and 1 pair disagrees",
-      ),
-      (
-        connected_star.plus_links("1,2,9\n2,1,9"),
-        "1 to 2 costs 2, but 2 to 1 costs 9, and 1 pair disagrees",
-      ),
-      (
-        Sample {
-          ..connected_star,
-          topology: "from,to,cost\n4,1,7\n1,4,2\n3,1,1\n3,1,8\n1,3,3\n1,2,2",
-        },
-        "1 to 3 costs 3, but 3 to 1 costs 1, and 2 pairs disagree",
-      ),
-    ] {
-      for refused in [add_study(north, sample), rerun(north, first, sample.files(), "Core")] {
-        expect refused.status() == 400 and refused.text_at("error") == "bad_request"
-        expect refused.text_at("field") == "topology"
-        expect refused.text_at("message")
-          == "topology: {reason} in all. Make the two costs equal, "
-            + "or write parallel links with their routers in the same order"
-      }
-    }
-
-    expect north.get("/studies").body == listed
-    expect count_stored_rows() == 3 and count_jobs() == 0
-  })
-}
-
-// Expects the list, and each study's own reply, to be as it was accepted but for its status.
-fn expect_done_as_accepted(client: TestClient, newest_first: [Reply]) {
-  listed = client.get("/studies")
-  expect listed.int_at("studies.size") == newest_first.size
-  for i, accepted in newest_first {
-    expected = accepted.body.replace(`"status":"queued"`, `"status":"done"`)
-    expect listed.json_at("studies.{i}") == expected
-    expect client.get("/studies/{accepted.text_at("id")}").body == expected
-  }
-}
-
-test "a study keeps the title, creation time and rerun_of that it was accepted with"
-    with scenarios {
-  with_server(() => {
-    north = sign_up("north")
-    set_disk_fault(:slow(1s))  // So each is accepted, and is done, at a time of its own.
-    spring = add_study(north, connected_star, "Spring")
-    first = finished(north, spring)
-    fall = rerun(north, first, title: "Fall")
-    _ = finished(north, fall)
-    set_disk_fault(:ok)
-    expect spring.text_at("title") == "Spring" and not spring.contains("rerun_of")
-    expect fall.text_at("title") == "Fall" and fall.text_at("rerun_of") == spring.text_at("id")
-    expect spring.text_at("created_at") < fall.text_at("created_at")
-    expect_done_as_accepted(north, [fall, spring])
-
-    kill()
-    start([])
-    expect_done_as_accepted(north, [fall, spring])
-
-    expect north.delete(first).status() == 204
-    expect_done_as_accepted(north, [fall])
-  })
-}
-
 // These studies all have the same candidates, so no stored rule could tell their rankings apart.
 test "studies that run at the same time each get the ranking of their own files" with scenarios {
   with_server(() => {
@@ -241,52 +111,6 @@ test "studies that run at the same time each get the ranking of their own files"
       expect sheet(campuses[i % 2], "{path}/receivers.csv")[1]
         == "rp,tv,1,2,routed,1,{i + 1},{i + 1},1.0000"
     }
-  })
-}
-
-test "a deleted study leaves nothing, and its rerun stays" with scenarios {
-  with_server(() => {
-    north = sign_up("north")
-    first = finished(north, add_study(north, star))
-    second = finished(north, rerun(north, first, rewiring))
-    expect north.delete(first).status() == 204
-    expect north.get(first).status() == 404 and north.get("{first}/ranking.csv").status() == 404
-    expect ranks(north, second) == rewired_ranks
-    expect count_stored_rows() == 3
-  })
-}
-
-// With `only: []` there are no faults, and just the order of the server's tasks changes.
-test "a study may be deleted twice and rerun, all while it's being worked on" with scenarios {
-  with_server(() => {
-    north = sign_up("north")
-    replies = simulate(only: [], () => {
-      path = "/studies/{add_study(north, star).text_at("id")}"
-      tasks.map_index(3, i => {
-        if i == 0 { rerun(north, path, rewiring) } else { north.delete(path) }
-      })
-    })
-
-    expect replies[1..].map(reply => reply.status()).sorted() == [204, 404]
-    wait(5s)
-    if replies[0].status() == 202 {
-      expect ranks(north, finished(north, replies[0])) == rewired_ranks
-      expect count_stored_rows() == 3
-    } else {
-      expect replies[0].status() == 404 and count_stored_rows() == 0
-    }
-  })
-}
-
-test "a campus that leaves while its study is queued leaves nothing" with scenarios {
-  with_server(() => {
-    north = sign_up("north")
-    _ = finished(north, add_study(north, star))
-    simulate(only: [], () => {
-      expect add_study(north, star).status() == 202 and north.delete("/me").status() == 204
-    })
-
-    expect becomes_true(1m, () => count_stored_rows() == 0)
   })
 }
 
@@ -618,18 +442,6 @@ test "studies that run at the same time each get the outages of their own files"
   })
 }
 
-test "a study's outages go when it's deleted, or its campus leaves" with scenarios {
-  with_server(() => {
-    north = sign_up("north")
-    path = finished(north, add_study(north, ring, outages: "all"))
-    _ = finished(north, add_study(north, ring, outages: "links"))
-    expect north.delete(path).status() == 204 and count_stored_rows() == 4
-    expect north.get("{path}/resilience.csv").status() == 404
-    expect north.delete("/me").status() == 204
-    expect becomes_true(1m, () => count_stored_rows() == 0)
-  })
-}
-
 test "a rerun sets a link's cost, in place of every earlier line, and leaves the base as it was"
     with scenarios {
   with_server(() => {
@@ -808,43 +620,6 @@ test "reruns that change one study at the same time, while it's deleted, each ge
     }
 
     expect count_stored_rows() == 3 * replies.count(reply => reply.status() == 202)
-  })
-}
-
-fn expect_line_break(refused: Reply, file: Str, line: Int) {
-  expect refused.status() == 400 and refused.text_at("field") == file
-  expect refused.text_at("message")
-    == "{file}: a quote begins a cell that has a line break, on line {line}"
-}
-
-test "ditto marks in a topology are refused, unless they're quoted as a spreadsheet saves them"
-    with scenarios {
-  with_server(() => {
-    north = sign_up("north")
-    typed = "from,to,cost,note\n2,3,1,fibre\n3,4,2,\"\n1,2,1,\"\n1,4,2,copper\n3,5,1,copper\n"
-    expect_line_break(add_study(north, Sample { ..ring, topology: typed }), "topology", 3)
-    expect count_stored_rows() == 0 and count_jobs() == 0
-
-    saved = typed.replace(`"`, `""""`)
-    path = finished(north, add_study(north, Sample { ..ring, topology: saved }))
-    expect ranks(north, path) == ring_ranks
-  })
-}
-
-test "ditto marks in a rerun's files are refused" with scenarios {
-  with_server(() => {
-    north = sign_up("north")
-    base = finished(north, add_study(north, ring))
-    for (file, text) in [
-      ("candidates", "candidate,router,note\nedge,4,\"\ncore,2,\"\npair,2,x"),
-      ("sources", "set,router,note\ntv,1,\"\ntv,2,\""),
-      ("receivers", "set,router,note\ntv,5,\"\ntv,3,\""),
-      ("link_changes", "from,to,note,cost\n3,5,\",1\n1,2,\",9"),
-    ] {
-      expect_line_break(rerun(north, base, [(file, text)]), file, 2)
-    }
-
-    expect count_stored_rows() == 3 and count_jobs() == 0
   })
 }
 

@@ -3,7 +3,7 @@
 import csv
 import server/scenarios { Reply, anonymous, becomes_true, set_disk_fault }
 import ../main { with_server }
-import ./samples { ring, star, star_ranks }
+import ./samples { Sample, ring, star, star_ranks }
 import ./steps { add_study, finished, ranks, sheet, sign_up }
 
 test "the ranking is downloaded as CSV, by its own campus alone" with scenarios {
@@ -13,6 +13,32 @@ test "the ranking is downloaded as CSV, by its own campus alone" with scenarios 
     expect ranks(north, study) == star_ranks
     expect sign_up("south").get("{study}/ranking.csv").status() == 404
     expect anonymous().get("{study}/ranking.csv").status() == 401
+  })
+}
+
+test "candidates that tie are in order of their names' bytes" with scenarios {
+  with_server(() => {
+    north = sign_up("north")
+    sample = Sample { ..ring, candidates: "candidate,router\nrp2,2\nrp10,2\nRP3,2\n" }
+    expect ranks(north, finished(north, add_study(north, sample)))
+      == ["1,RP3,reachable,1.0000,5,0", "2,rp10,reachable,1.0000,5,0", "3,rp2,reachable,1.0000,5,0"]
+  })
+}
+
+test "a receiver counts once in each of its sets, however often it's listed" with scenarios {
+  with_server(() => {
+    north = sign_up("north")
+    sample = Sample {
+      ..ring,
+      sources: ring.sources + "web,4\n",
+      receivers: ring.receivers + "web,5\nweb,5\n",
+    }
+
+    expect ranks(north, finished(north, add_study(north, sample))) == [
+      "1,core,reachable,1.6667,10,0",
+      "2,pair,reachable,1.6667,10,0",
+      "3,edge,reachable,2.0000,12,0",
+    ]
   })
 }
 
@@ -128,6 +154,17 @@ test "a misspelt query is refused, and one that's right or blank gives its sheet
       == ["core,tv,1,3,routed,2,6,4,1.5000", "core,tv,1,5,routed,2,7,5,1.4000"]
     expect sheet(north, "{path}/receivers.csv?candidate=&outage=")[1..]
       == ["core,tv,1,3,routed,2,2,2,1.0000", "core,tv,1,5,routed,2,3,3,1.0000"]
+  })
+}
+
+test "a query is refused before the study is looked up, so it doesn't show whether there is one"
+    with scenarios {
+  with_server(() => {
+    (north, south) = (sign_up("north"), sign_up("south"))
+    for study in [finished(north, add_study(north, ring)), "/studies/{"0".repeat(32)}"] {
+      expect_unknown_parameter(south.get("{study}/ranking.csv?x=1"), "x")
+      expect south.get("{study}/ranking.csv").status() == 404
+    }
   })
 }
 

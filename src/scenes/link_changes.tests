@@ -56,6 +56,20 @@ test "a rerun adds a link to a new router, which its other files may name" with 
   })
 }
 
+test "a mistyped router is added like any other that's new" with scenarios {
+  with_server(() => {
+    north = sign_up("north")
+    base = finished(north, add_study(north, ring))
+    accepted = send_changes(north, base, "1,22,9", outages: "links")
+    expect accepted.status() == 202
+
+    changed = finished(north, accepted)
+    expect ranks(north, changed) == ring_ranks
+    lines = sheet(north, "{changed}/outages.csv")[1..]
+    expect lines.size == 6 and lines[2] == "core,link-1-22,reachable,1.0000,5,0,0"
+  })
+}
+
 test "a rerun moves a link, with its lines in either order" with scenarios {
   with_server(() => {
     north = sign_up("north")

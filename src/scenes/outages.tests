@@ -1,7 +1,7 @@
 // Asking for outages, and downloading what they do to each candidate.
 import server/scenarios { anonymous, kill, start }
 import ../main { with_server }
-import ./samples { ring, ring_ranks }
+import ./samples { Sample, ring, ring_ranks }
 import ./steps { add_study, count_jobs, count_stored_rows, finished, ranks, rerun, sheet, sign_up }
 
 test "every reply shows a study's outages, which don't change ranking.csv or receivers.csv"
@@ -137,6 +137,18 @@ test "a candidate that no outage worsens names none, and an unreachable one has 
     stub = sheet(north, "{path}/outages.csv?candidate=stub")[1..]
     expect stub.size == 11 and stub.has("stub,link-3-5,unreachable,,,1,1")
     expect stub.has("stub,router-9,reachable,2.0000,7,0,0")
+  })
+}
+
+test "a pair that never had a path makes a candidate unreachable, but is lost in each outage"
+    with scenarios {
+  with_server(() => {
+    north = sign_up("north")
+    sample = Sample { ..ring.plus_links("9,,\n"), receivers: ring.receivers + "tv,9\n" }
+    path = finished(north, add_study(north, sample, outages: "all"))
+    expect ranks(north, path)[0] == "1,core,unreachable,,,1"
+    expect sheet(north, "{path}/resilience.csv")[1] == "1,core,unreachable,,,"
+    expect sheet(north, "{path}/outages.csv")[1] == "core,link-1-2,reachable,1.5000,13,0,1"
   })
 }
 

@@ -1,9 +1,9 @@
-// Showing, rerunning and deleting a study.
+// Showing, rerunning and deleting studies, and a campus's quota of them.
 import tasks
 import server/scenarios { Reply, TestClient, becomes_true, kill, set_disk_fault, start, wait }
 import ../main { with_server }
 import ./samples { connected_star, rewired_ranks, rewiring, ring, star, star_ranks }
-import ./steps { add_study, count_stored_rows, finished, ranks, rerun, sign_up }
+import ./steps { add_study, count_stored_rows, finished, ranks, rerun, send_changes, sign_up }
 
 // Expects the list, and each study's own reply, to be as it was accepted but for its status.
 fn expect_done_as_accepted(client: TestClient, newest_first: [Reply]) {
@@ -110,5 +110,26 @@ test "a study's outages go when it's deleted, or its campus leaves" with scenari
     expect north.get("{path}/resilience.csv").status() == 404
     expect north.delete("/me").status() == 204
     expect becomes_true(1m, () => count_stored_rows() == 0)
+  })
+}
+
+test "a campus with 500 studies has to delete one before it adds another" with scenarios {
+  set_time_limit(2m)
+  with_server(() => {
+    (north, south) = (sign_up("north"), sign_up("south"))
+    base = finished(south, add_study(south, ring))
+    for _ in 0..499 { expect rerun(south, base).status() == 202 }
+
+    refused = rerun(south, base)
+    expect refused.status() == 409 and refused.text_at("error") == "conflict"
+    expect refused.text_at("message") == "You have too many studies. Delete some first."
+    mistaken = send_changes(south, base, "1,2,0")
+    expect mistaken.status() == 400 and mistaken.text_at("field") == "link_changes.cost"
+
+    listed = south.get("/studies")
+    expect listed.int_at("studies.size") == 500
+    expect add_study(north, ring).status() == 202
+    expect south.delete("/studies/{listed.text_at("studies.0.id")}").status() == 204
+    expect rerun(south, base).status() == 202
   })
 }

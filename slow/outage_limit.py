@@ -9,7 +9,7 @@ import sys
 import time
 
 sys.path.insert(0, str(pathlib.Path(__file__).resolve().parent.parent / "test"))
-from helpers import download, drawn_study, join, start, study_files, timed, upload, wait_for
+from helpers import Server, download, drawn_study, join, study_files, timed, upload, wait_for
 
 SHAPES = {
     "the most scores to store": dict(routers=205, links=500, sources=1, receivers=5, candidates=2_000),
@@ -20,8 +20,7 @@ SHAPES = {
 
 
 def main():
-    server = start()
-    try:
+    with Server():
         north = join("north")
         for name, shape in SHAPES.items():
             began = time.monotonic()
@@ -30,8 +29,6 @@ def main():
             assert time.monotonic() - began < 120, "that's far over a minute"
             assert len(download(north, path + "/resilience.csv")) == shape["candidates"]
             assert len(download(north, path + "/outages.csv")) == shape["routers"] + shape["links"]
-    finally:
-        server.kill()
 
 
 main()

@@ -11,7 +11,7 @@ import time
 import urllib.error
 from concurrent.futures import ThreadPoolExecutor
 
-from helpers import call, form, join, largest_study, send_form, start, study_files, upload, wait_for
+from helpers import Server, call, form, join, largest_study, send_form, study_files, upload, wait_for
 
 CLIENTS = 24
 
@@ -40,8 +40,7 @@ def replies_during(action, request):
 
 def main():
     links, sources, receivers, candidates = largest_study()
-    server = start()
-    try:
+    with Server():
         north, south = join("north"), join("south")
         norths = upload(north, "/studies", study_files(links, sources[:100], receivers[:10_000], candidates[:10]))
         souths = upload(south, "/studies", study_files(links, sources[:100], receivers[:10_000], candidates[:450]))
@@ -71,8 +70,6 @@ def main():
             if count > 3 * fair_count:
                 crowded.append(name)
         assert not crowded, f"North's {crowded} held up South's study"
-    finally:
-        server.kill()
 
 
 main()

@@ -7,7 +7,9 @@ import os
 import pathlib
 import random
 import re
+import shutil
 import subprocess
+import sys
 import tempfile
 import time
 import urllib.error
@@ -16,31 +18,51 @@ import urllib.request
 ROUTERS, LINKS, MAX_COST = 10_000, 50_000, 16_777_215
 
 
-def start():
-    server = subprocess.Popen([os.environ["PROGRAM"]], stdout=subprocess.PIPE)
-    assert server.stdout.readline(), "the server didn't start"
-    return server
-
-
 class Server:
-    """The built server with this many MiB of memory, on data of its own. Use it in a `with`."""
+    """The built server, on data of its own. Use it in a `with`.
 
-    def __init__(self, megabytes):
+    `megabytes` limits its memory, and `data` names a folder of test/ that it starts with a copy of.
+    """
+
+    def __init__(self, megabytes=None, data=None):
         self.megabytes = megabytes
         self.folder = tempfile.TemporaryDirectory(dir=".")
         self.log_file = pathlib.Path(self.folder.name, "log")
+        self.data_folder = pathlib.Path(self.folder.name, "data")
+        if data:
+            shutil.copytree(pathlib.Path(__file__).parent / data, self.data_folder)
 
     def __enter__(self):
-        settings = dict(os.environ, STET_MEMORY=f"{self.megabytes}M", DATA=f"{self.folder.name}/data")
+        self.start()
+        return self
+
+    def __exit__(self, failure, *_):
+        self.kill()
+        if failure:
+            print("The server's log ends:", *self.log_file.read_text().splitlines()[-20:], sep="\n", file=sys.stderr)
+        self.folder.cleanup()
+
+    def start(self):
+        settings = dict(os.environ, DATA=str(self.data_folder))
+        if self.megabytes:
+            settings["STET_MEMORY"] = f"{self.megabytes}M"
         with self.log_file.open("a") as log:
             self.process = subprocess.Popen([os.environ["PROGRAM"]], stdout=subprocess.PIPE, stderr=log, env=settings)
         assert self.process.stdout.readline(), "the server didn't start: " + self.log_file.read_text()
-        return self
 
-    def restart(self):
+    def kill(self):
         self.process.kill()
         self.process.wait()
-        self.__enter__()
+
+    def restart(self):
+        """Kills the server, as a crash would, and starts it on the same data."""
+        self.kill()
+        self.start()
+
+    def shut_down(self):
+        """Asks the server to stop, and returns its exit code."""
+        self.process.terminate()
+        return self.process.wait(60)
 
     def megabytes_loaded(self):
         """Returns the memory that the server said it was using, when it last started."""
@@ -54,11 +76,6 @@ class Server:
     def check_no_study_was_stopped(self):
         retries = [line for line in self.log_file.read_text().splitlines() if "will be retried" in line]
         assert not retries, retries[0]
-
-    def __exit__(self, *_):
-        self.process.kill()
-        self.process.wait()
-        self.folder.cleanup()
 
 
 def call(method, path, token=None, body=None, content_type="application/json"):

@@ -9,7 +9,7 @@ import json
 import time
 
 from helpers import (
-    call, costs_from, download, join, largest_study, refusal_of, start, study_files, timed, upload, wait_for,
+    Server, call, costs_from, download, join, largest_study, refusal_of, study_files, timed, upload, wait_for,
 )
 
 
@@ -53,8 +53,7 @@ def main():
     links, sources, receivers, candidates = largest_study()
     large = study_files(links, sources, receivers, candidates)
     small = study_files([(1, 2, 1)], [("tv", 1)], [("tv", 2)], [("rp", 1)])
-    server = start()
-    try:
+    with Server() as server:
         north, south = join("north"), join("south")
         assert timed("refused outages", lambda: refusal_of(north, "/studies", large, "links"))["field"] == "outages"
         first = timed("upload", lambda: upload(north, "/studies", large, "none"))
@@ -68,9 +67,7 @@ def main():
 
         for path in backlog[1:]:
             call("DELETE", path, north)
-        server.kill()
-        server.wait()
-        server = start()
+        server.restart()
         timed("the largest study", lambda: wait_for(north, first))
         wait_for(north, backlog[0])
         assert download(north, backlog[0] + "/ranking.csv") == download(north, first + "/ranking.csv")
@@ -80,10 +77,7 @@ def main():
         # The server stops cleanly even while a study is running.
         upload(north, first + "/rerun", {})
         time.sleep(0.5)
-        server.terminate()
-        assert timed("shutdown", lambda: server.wait(60)) == 0
-    finally:
-        server.kill()
+        assert timed("shutdown", server.shut_down) == 0
 
 
 main()

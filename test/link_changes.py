@@ -3,7 +3,7 @@
 import random
 
 from helpers import (
-    LINKS, MAX_COST, call, join, largest_study, refusal_of, start, study_files, timed, upload, wait_for,
+    Server, LINKS, MAX_COST, call, join, largest_study, refusal_of, study_files, timed, upload, wait_for,
 )
 
 
@@ -37,8 +37,7 @@ def main():
     others = sources[:20], receivers[:2_000], candidates[:120]  # largest.py ranks them all.
     changes = drawn_changes(links)
     assert len(links) == len(changes) == LINKS
-    server = start()
-    try:
+    with Server():
         north = join("north")
         base = upload(north, "/studies", study_files(links, *others))
         changed = timed("50,000 changes", lambda: upload(north, base + "/rerun", changes_file(changes)))
@@ -57,8 +56,6 @@ def main():
         ]:
             refusal = refusal_of(north, base + "/rerun", changes_file(lines))
             assert refusal["message"] == f"link_changes: {reason}", refusal
-    finally:
-        server.kill()
 
 
 main()

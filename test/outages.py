@@ -7,7 +7,7 @@ since a study takes no time in one.
 import json
 import time
 
-from helpers import call, costs_from, download, drawn_study, join, start, status_of, study_files, timed, upload, wait_for
+from helpers import Server, call, costs_from, download, drawn_study, join, status_of, study_files, timed, upload, wait_for
 
 
 def expected_cells(outage, links, sources, receivers, member):
@@ -50,8 +50,7 @@ def main():
     links, *groups = drawn_study(routers=500, links=1_000, sources=20, receivers=250, candidates=50)
     both_ways = links + [(b, a, cost) for a, b, cost in links]
     small = study_files([(1, 2, 1)], [("tv", 1)], [("tv", 2)], [("rp", 1)])
-    server = start()
-    try:
+    with Server() as server:
         north, south = join("north"), join("south")
         path = upload(north, "/studies", study_files(both_ways, *groups), "all")
         backlog = [upload(north, path + "/rerun", {}) for _ in range(3)]
@@ -63,14 +62,10 @@ def main():
 
         for rerun in backlog:
             call("DELETE", rerun, north)
-        server.kill()
-        server.wait()
-        server = start()
+        server.restart()
         timed("the study", lambda: wait_for(north, path))
         check_results(north, path, links, *groups)
         assert status_of(south, path + "/resilience.csv") == status_of(south, path + "/outages.csv") == 404
-    finally:
-        server.kill()
 
 
 main()

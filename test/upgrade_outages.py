@@ -5,20 +5,15 @@ data_before_outages/ has the log that commit 8814d76's server wrote, less its pa
 the ring of src/scenes/samples.tests, and it was ranked.
 """
 import json
-import pathlib
-import shutil
 
-from helpers import call, refusal_of, start, status_of, upload, wait_for
+from helpers import Server, call, log_in, refusal_of, status_of, upload, wait_for
 
 ID = "06647b20dc52e838008913d0414f836d"
 
 
 def main():
-    shutil.copytree(pathlib.Path(__file__).parent / "data_before_outages", "data")
-    server = start()
-    try:
-        login = json.dumps({"name": "north", "password": "a long password"}).encode()
-        north = json.loads(call("POST", "/login", body=login))["token"]
+    with Server(data="data_before_outages"):
+        north = log_in("north")
         path = f"/studies/{ID}"
         assert json.loads(call("GET", path, north)) == {
             "id": ID, "title": "Core", "created_at": "2027-01-07T13:50:55.329Z", "status": "done", "outages": "none",
@@ -42,8 +37,6 @@ def main():
             "2,core,reachable,1,1.5000,link-1-2",
             "3,edge,reachable,1,3.0000,link-1-4",
         ]
-    finally:
-        server.kill()
 
 
 main()

@@ -1,15 +1,14 @@
 #!/usr/bin/env python3
 """Starts the built server on data from before topologies that disagree were refused.
 
-old_data/ has the log that commit 417bc23's server wrote, less its padding. North uploaded the study
-below with the line 2,1,100 added, and reran it. The server was killed with that rerun still queued.
-No later build can save such a study, so these files can't be made again from this one.
+data_with_disagreeing_directions/ has the log that commit 417bc23's server wrote, less its padding.
+North uploaded the study below with the line 2,1,100 added, and reran it. The server was killed with
+that rerun still queued. No later build can save such a study, so these files can't be made again
+from this one.
 """
 import json
-import pathlib
-import shutil
 
-from helpers import call, refusal_of, start, upload, wait_for
+from helpers import Server, call, log_in, refusal_of, upload, wait_for
 
 FIRST, RERUN = "06647a55cfe2b8ee8ebe5be5c9006e5b", "06647a55cffa281f73fe284996c8a515"
 DONE = {"title": "Core", "status": "done", "outages": "none"}
@@ -34,11 +33,8 @@ def check_downloads(token, path):
 
 
 def main():
-    shutil.copytree(pathlib.Path(__file__).parent / "old_data", "data")
-    server = start()
-    try:
-        login = json.dumps({"name": "north", "password": "a long password"}).encode()
-        north = json.loads(call("POST", "/login", body=login))["token"]
+    with Server(data="data_with_disagreeing_directions") as server:
+        north = log_in("north")
         first, queued = f"/studies/{FIRST}", f"/studies/{RERUN}"
         for path in [first, queued]:
             check_downloads(north, path)
@@ -56,15 +52,11 @@ def main():
         changed = upload(north, first + "/rerun", {"link_changes": [BASE[0], (1, 2, 2)]})
         check_downloads(north, changed)
 
-        server.kill()
-        server.wait()
-        server = start()
+        server.restart()
         assert json.loads(call("GET", "/studies", north))["studies"][2:] == STUDIES
         for path in [first, queued, mended, changed]:
             check_downloads(north, path)
             call("DELETE", path, north)
-    finally:
-        server.kill()
 
 
 main()

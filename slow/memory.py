@@ -8,9 +8,10 @@ import sys
 import time
 
 sys.path.insert(0, str(pathlib.Path(__file__).resolve().parent.parent / "test"))
-from floods import check_every_candidates_sheet
-from full_memory import check_full_server, statuses, unless_full
-from helpers import Server, broadcast_study, download, join, largest_study, log_in, study_files, upload, wait_for
+from helpers import (
+    Server, broadcast_study, download, join, largest_study, log_in, statuses, study_files, upload, wait_for,
+)
+from memory_helpers import check_every_candidates_sheet, check_full_server, unless_full
 
 
 def finished_in_90_seconds(token, first):

@@ -1,4 +1,4 @@
-"""What the scripts share: a client of the built server, and the largest study."""
+"""What the scripts share: the built server, a client of it, and studies to send it."""
 import csv
 import heapq
 import io
@@ -143,6 +143,10 @@ def study_files(links, sources, receivers, candidates):
         "receivers": [("set", "router")] + receivers,
         "candidates": [("candidate", "router")] + candidates,
     }
+
+
+def statuses(token):
+    return {"/studies/" + it["id"]: it["status"] for it in json.loads(call("GET", "/studies", token))["studies"]}
 
 
 def wait_for(token, path):

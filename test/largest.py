@@ -5,11 +5,10 @@ A simulation can't show these things, since a study takes no time in one: that t
 server's limits, that one campus's backlog doesn't hold up another, and that a kill in the middle of
 a study loses nothing.
 """
-import json
 import time
 
 from helpers import (
-    Server, call, costs_from, download, join, largest_study, refusal_of, study_files, timed, upload, wait_for,
+    Server, call, costs_from, download, join, largest_study, refusal_of, statuses, study_files, timed, upload, wait_for,
 )
 
 
@@ -62,8 +61,7 @@ def main():
         backlog.append(timed("a change to every link", lambda: upload(north, first + "/rerun", changes)))
 
         timed("a small study beside a backlog", lambda: wait_for(south, upload(south, "/studies", small)))
-        statuses = [study["status"] for study in json.loads(call("GET", "/studies", north))["studies"]]
-        assert statuses == ["queued"] * 6, "South's study waited for one of North's"
+        assert list(statuses(north).values()) == ["queued"] * 6, "South's study waited for one of North's"
 
         for path in backlog[1:]:
             call("DELETE", path, north)

@@ -4,10 +4,11 @@
 A simulation can't show that it finishes in time, or that a kill in the middle of it loses nothing,
 since a study takes no time in one.
 """
-import json
 import time
 
-from helpers import Server, call, costs_from, download, drawn_study, join, status_of, study_files, timed, upload, wait_for
+from helpers import (
+    Server, call, costs_from, download, drawn_study, join, status_of, statuses, study_files, timed, upload, wait_for,
+)
 
 
 def expected_cells(outage, links, sources, receivers, member):
@@ -56,8 +57,7 @@ def main():
         backlog = [upload(north, path + "/rerun", {}) for _ in range(3)]
         timed("a small study beside a backlog", lambda: wait_for(south, upload(south, "/studies", small, "all")))
         time.sleep(1)
-        statuses = [study["status"] for study in json.loads(call("GET", "/studies", north))["studies"]]
-        assert statuses == ["queued"] * 4, "South's study waited for one of North's"
+        assert list(statuses(north).values()) == ["queued"] * 4, "South's study waited for one of North's"
         assert status_of(north, path + "/ranking.csv") == status_of(north, path + "/outages.csv") == 409
 
         for rerun in backlog:

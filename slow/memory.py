@@ -11,7 +11,7 @@ sys.path.insert(0, str(pathlib.Path(__file__).resolve().parent.parent / "test"))
 from helpers import (
     Server, broadcast_study, download, join, largest_study, log_in, statuses, study_files, upload, wait_for,
 )
-from memory_helpers import check_every_candidates_sheet, check_full_server, unless_full
+from memory_helpers import check_every_candidates_sheet, check_full_server, upload_unless_full
 
 
 def finished_in_90_seconds(token, first):
@@ -28,7 +28,7 @@ def check_backlog(megabytes):
         north = join("north")
         first = upload(north, "/studies", study_files(*largest_study()))
         wait_for(north, first)
-        reruns = list(filter(None, [unless_full(lambda: upload(north, first + "/rerun", {})) for _ in range(499)]))
+        reruns = list(filter(None, [upload_unless_full(north, first + "/rerun", {}) for _ in range(499)]))
         assert sorted(statuses(north)) == sorted(reruns + [first])
 
         before = finished_in_90_seconds(north, first)

@@ -8,10 +8,9 @@ takes no time in one.
 """
 import threading
 import time
-import urllib.error
 from concurrent.futures import ThreadPoolExecutor
 
-from helpers import Server, call, form, join, largest_study, send_form, study_files, upload, wait_for
+from helpers import Server, call, expect_refusal, form, join, largest_study, send_form, study_files, upload, wait_for
 
 CLIENTS = 24
 
@@ -50,20 +49,12 @@ def main():
         # All of it is read before its last candidate is found to be outside the topology.
         mistaken = form(study_files(links, sources, receivers, candidates[:10] + [("stray", 0)]))
 
-        def send_mistaken(path):
-            try:
-                send_form(north, path, mistaken)
-            except urllib.error.HTTPError as refusal:
-                assert refusal.code == 400, refusal
-            else:
-                assert False, "the upload was accepted"
-
         # South's study is as much work as about 5 of these downloads, or 20 of these uploads.
         crowded = []
         for name, request, fair_count in [
             ("downloads", lambda: call("GET", norths + "/receivers.csv", north), 2 * 5),
-            ("uploads", lambda: send_mistaken("/studies"), 2 * 20),
-            ("reruns", lambda: send_mistaken(norths + "/rerun"), 2 * 20),
+            ("uploads", lambda: expect_refusal(400, send_form, north, "/studies", mistaken), 2 * 20),
+            ("reruns", lambda: expect_refusal(400, send_form, north, norths + "/rerun", mistaken), 2 * 20),
         ]:
             count = replies_during(lambda: wait_for(south, upload(south, souths + "/rerun", {})), request)
             print(f"{count} of North's {name} were answered during South's study", flush=True)

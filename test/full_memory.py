@@ -8,7 +8,7 @@ from concurrent.futures import ThreadPoolExecutor
 from helpers import (
     Server, base_study, broadcast_study, call, download, join, log_in, ring_study, statuses, study_files, timed, upload,
 )
-from memory_helpers import check_full_server, fill, unless_full, wait_for_all
+from memory_helpers import check_full_server, fill, upload_unless_full, wait_for_all
 
 
 def check_many_outages():
@@ -16,7 +16,7 @@ def check_many_outages():
     files = study_files(*ring_study(routers=352, candidates=2_000))
     with Server(1536) as server:
         north = join("north")
-        paths = list(filter(None, [unless_full(lambda: upload(north, "/studies", files, "all")) for _ in range(40)]))
+        paths = list(filter(None, [upload_unless_full(north, "/studies", files, "all") for _ in range(40)]))
         assert paths and sorted(statuses(north)) == sorted(paths)
         wait_for_all(server, north)
         for path in paths:
@@ -34,7 +34,7 @@ def check_all_at_once():
     with Server(128), ThreadPoolExecutor(16) as pool:
         campuses = [join(name) for name in ["north", "south", "east", "west"]]
         firsts = [upload(token, "/studies", files) for token in campuses]
-        rerun = lambda i: unless_full(lambda: upload(campuses[i % 4], firsts[i % 4] + "/rerun", {}))
+        rerun = lambda i: upload_unless_full(campuses[i % 4], firsts[i % 4] + "/rerun", {})
         reruns = list(filter(None, pool.map(rerun, range(2 * one_by_one))))
         assert len(firsts + reruns) == one_by_one == sum(len(statuses(token)) for token in campuses)
 
@@ -47,7 +47,7 @@ def check_too_much_data():
         server.megabytes = 128
         server.restart()
         token = log_in("campus0")
-        assert unless_full(lambda: upload(token, "/studies", study_files(*base_study()))) is None
+        assert upload_unless_full(token, "/studies", study_files(*base_study())) is None
         assert sorted(statuses(token)) == sorted(paths)
         wait_for_all(server, token)
         for path in paths:

@@ -1,4 +1,5 @@
 """What the scripts share: the built server, a client of it, and studies to send it."""
+import collections
 import csv
 import heapq
 import io
@@ -114,26 +115,26 @@ def send_form(token, path, body):
     return "/studies/" + json.loads(reply)["id"]
 
 
-def refusal_of(token, path, files, outages=None):
-    """Returns the body of the 400 that this upload has to get."""
-    try:
-        upload(token, path, files, outages)
-    except urllib.error.HTTPError as refusal:
-        assert refusal.code == 400, refusal
-        return json.load(refusal)
-    assert False, "the upload was accepted"
-
-
 def upload(token, path, files, outages=None):
     return send_form(token, path, form(files, outages))
 
 
-def status_of(token, path):
+Refusal = collections.namedtuple("Refusal", ["status", "body"])
+
+
+def attempt(request, *args):
+    """Returns the result of `request(*args)` and None, or None and the server's refusal."""
     try:
-        call("GET", path, token)
-    except urllib.error.HTTPError as refusal:
-        return refusal.code
-    return 200
+        return request(*args), None
+    except urllib.error.HTTPError as reply:
+        return None, Refusal(reply.code, json.load(reply))
+
+
+def expect_refusal(status, request, *args):
+    """Returns the body of the refusal that `request(*args)` has to get."""
+    _, refusal = attempt(request, *args)
+    assert refusal and refusal.status == status, refusal or "the request was accepted"
+    return refusal.body
 
 
 def study_files(links, sources, receivers, candidates):

@@ -8,7 +8,8 @@ a study loses nothing.
 import time
 
 from helpers import (
-    Server, call, costs_from, download, join, largest_study, refusal_of, statuses, study_files, timed, upload, wait_for,
+    Server, call, costs_from, download, expect_refusal, join, largest_study, statuses, study_files, timed, upload,
+    wait_for,
 )
 
 
@@ -41,7 +42,8 @@ def check_disagreement(token, path):
     links = [line for a, b in pairs for line in [(a, b, 16_777_215), (b, a, 16_777_214)]]
     files = {"topology": [("from", "to", "cost")] + links}
     low, high = top - 5_004, top - 4_999
-    assert timed("a refused topology", lambda: refusal_of(token, path + "/rerun", files))["message"] == (
+    refusal = timed("a refused topology", lambda: expect_refusal(400, upload, token, path + "/rerun", files))
+    assert refusal["message"] == (
         f"topology: {low} to {high} costs 16777214, but {high} to {low} costs 16777215, "
         "and 25000 pairs disagree in all. "
         "Make the two costs equal, or write parallel links with their routers in the same order"
@@ -54,7 +56,8 @@ def main():
     small = study_files([(1, 2, 1)], [("tv", 1)], [("tv", 2)], [("rp", 1)])
     with Server() as server:
         north, south = join("north"), join("south")
-        assert timed("refused outages", lambda: refusal_of(north, "/studies", large, "links"))["field"] == "outages"
+        refusal = timed("refused outages", lambda: expect_refusal(400, upload, north, "/studies", large, "links"))
+        assert refusal["field"] == "outages"
         first = timed("upload", lambda: upload(north, "/studies", large, "none"))
         backlog = [upload(north, first + "/rerun", {"topology": large["topology"]}) for _ in range(4)]
         changes = {"link_changes": large["topology"]}

@@ -3,7 +3,7 @@
 import random
 
 from helpers import (
-    Server, LINKS, MAX_COST, call, join, largest_study, refusal_of, study_files, timed, upload, wait_for,
+    Server, LINKS, MAX_COST, call, expect_refusal, join, largest_study, study_files, timed, upload, wait_for,
 )
 
 
@@ -54,7 +54,7 @@ def main():
             ([(a, b, ""), (a, 0, 1)], "would leave the topology with over 10000 routers"),
             (changes[1:] + [(a, 0, "")], f"the earlier study has no link between {a} and 0 to remove, on line 50001"),
         ]:
-            refusal = refusal_of(north, base + "/rerun", changes_file(lines))
+            refusal = expect_refusal(400, upload, north, base + "/rerun", changes_file(lines))
             assert refusal["message"] == f"link_changes: {reason}", refusal
 
 

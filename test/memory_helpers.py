@@ -1,22 +1,18 @@
 """Filling and flooding the server, and the checks that slow/memory.py repeats at full size."""
 import collections
-import json
 import time
-import urllib.error
 from concurrent.futures import ThreadPoolExecutor
 
-from helpers import Server, base_study, call, join, log_in, statuses, study_files, upload, wait_for
+from helpers import Server, attempt, base_study, call, join, log_in, statuses, study_files, upload, wait_for
 
 QUOTA = 500
 
 
-def unless_full(send):
-    """Returns the new study's path, or none if it got 507."""
-    try:
-        return send()
-    except urllib.error.HTTPError as refusal:
-        assert refusal.code == 507, (refusal, refusal.read())
-        return None
+def upload_unless_full(token, path, files, outages=None):
+    """Returns the new study's path, or None if it got 507."""
+    study, refusal = attempt(upload, token, path, files, outages)
+    assert not refusal or refusal.status == 507, refusal
+    return study
 
 
 def wait_for_all(server, token):
@@ -36,7 +32,7 @@ def fill(files, outages):
         paths = kept[name] = []
         while len(paths) < QUOTA:
             form = (paths[0] + "/rerun", {}) if paths else ("/studies", files, outages)
-            if not (path := unless_full(lambda: upload(token, *form))):
+            if not (path := upload_unless_full(token, *form)):
                 return kept
             paths.append(path)
 
@@ -70,18 +66,15 @@ def check_full_server(megabytes, study, outages=None):
     return sum(map(len, kept.values()))
 
 
-def outcome_of(request):
-    """Returns "ok", or the status and code of a refusal."""
-    try:
-        request()
-    except urllib.error.HTTPError as refusal:
-        return f"{refusal.code} {json.load(refusal)['error']}"
-    return "ok"
-
-
 def at_once(count, request):
+    """Counts how many of these requests were "ok", and how many got each refusal, as in "429 busy"."""
+
+    def outcome(i):
+        _, refusal = attempt(request, i)
+        return f"{refusal.status} {refusal.body['error']}" if refusal else "ok"
+
     with ThreadPoolExecutor(count) as pool:
-        return collections.Counter(pool.map(lambda i: outcome_of(lambda: request(i)), range(count)))
+        return collections.Counter(pool.map(outcome, range(count)))
 
 
 def check_every_candidates_sheet(megabytes, study):

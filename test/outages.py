@@ -7,7 +7,8 @@ since a study takes no time in one.
 import time
 
 from helpers import (
-    Server, call, costs_from, download, drawn_study, join, status_of, statuses, study_files, timed, upload, wait_for,
+    Server, call, costs_from, download, drawn_study, expect_refusal, join, statuses, study_files, timed, upload,
+    wait_for,
 )
 
 
@@ -58,14 +59,16 @@ def main():
         timed("a small study beside a backlog", lambda: wait_for(south, upload(south, "/studies", small, "all")))
         time.sleep(1)
         assert list(statuses(north).values()) == ["queued"] * 4, "South's study waited for one of North's"
-        assert status_of(north, path + "/ranking.csv") == status_of(north, path + "/outages.csv") == 409
+        for sheet in ["/ranking.csv", "/outages.csv"]:
+            expect_refusal(409, download, north, path + sheet)
 
         for rerun in backlog:
             call("DELETE", rerun, north)
         server.restart()
         timed("the study", lambda: wait_for(north, path))
         check_results(north, path, links, *groups)
-        assert status_of(south, path + "/resilience.csv") == status_of(south, path + "/outages.csv") == 404
+        for sheet in ["/resilience.csv", "/outages.csv"]:
+            expect_refusal(404, download, south, path + sheet)
 
 
 main()

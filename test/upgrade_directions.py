@@ -8,7 +8,7 @@ from this one.
 """
 import json
 
-from helpers import Server, call, log_in, refusal_of, upload, wait_for
+from helpers import Server, call, expect_refusal, log_in, upload, wait_for
 
 FIRST, RERUN = "06647a55cfe2b8ee8ebe5be5c9006e5b", "06647a55cffa281f73fe284996c8a515"
 DONE = {"title": "Core", "status": "done", "outages": "none"}
@@ -38,13 +38,14 @@ def main():
         first, queued = f"/studies/{FIRST}", f"/studies/{RERUN}"
         for path in [first, queued]:
             check_downloads(north, path)
-            assert refusal_of(north, path + "/rerun", {}) == {
+            assert expect_refusal(400, upload, north, path + "/rerun", {}) == {
                 "error": "bad_request",
                 "field": "topology",
                 "message": "topology: 1 to 2 costs 2, but 2 to 1 costs 100, and 1 pair disagrees in all. "
                 "Make the two costs equal, or write parallel links with their routers in the same order",
             }
-            assert refusal_of(north, path + "/rerun", {"link_changes": [BASE[0], (1, 3, 9)]})["field"] == "topology"
+            elsewhere = {"link_changes": [BASE[0], (1, 3, 9)]}
+            assert expect_refusal(400, upload, north, path + "/rerun", elsewhere)["field"] == "topology"
         assert json.loads(call("GET", "/studies", north))["studies"] == STUDIES
 
         mended = upload(north, first + "/rerun", {"topology": BASE})

@@ -6,7 +6,7 @@ the ring of src/scenes/samples.tests, and it was ranked.
 """
 import json
 
-from helpers import Server, call, log_in, refusal_of, status_of, upload, wait_for
+from helpers import Server, call, download, expect_refusal, log_in, upload, wait_for
 
 ID = "06647b20dc52e838008913d0414f836d"
 
@@ -27,8 +27,9 @@ def main():
             "core,tv,1,3,routed,2,2,2,1.0000",
             "core,tv,1,5,routed,2,3,3,1.0000",
         ]
-        assert status_of(north, path + "/resilience.csv") == status_of(north, path + "/outages.csv") == 404
-        assert refusal_of(north, path + "/rerun", {}, "routers")["field"] == "outages"
+        for sheet in ["/resilience.csv", "/outages.csv"]:
+            expect_refusal(404, download, north, path + sheet)
+        assert expect_refusal(400, upload, north, path + "/rerun", {}, "routers")["field"] == "outages"
 
         rerun = upload(north, path + "/rerun", {}, "all")
         wait_for(north, rerun)

@@ -6,9 +6,23 @@ A simulation can't show this, since it has no memory limit. slow/memory.py has t
 from concurrent.futures import ThreadPoolExecutor
 
 from helpers import (
-    Server, base_study, broadcast_study, call, download, join, log_in, ring_study, statuses, study_files, timed, upload,
+    Server, base_study, broadcast_study, call, download, expect_refusal, join, log_in, ring_study, statuses,
+    study_files, timed, upload, wait_for,
 )
 from memory_helpers import check_full_server, fill, upload_unless_full, wait_for_all
+
+
+def check_too_large_alone():
+    """An empty server can lack the room for one study's outages. A form's own fault comes first."""
+    links, sources, receivers, candidates = ring_study(routers=352, candidates=2_000)
+    files = study_files(links, sources, receivers, candidates)
+    mistyped = study_files(links, sources, [("tv", 999)], candidates)
+    with Server(256):
+        north = join("north")
+        assert expect_refusal(507, upload, north, "/studies", files, "all")["error"] == "full"
+        assert expect_refusal(400, upload, north, "/studies", mistyped, "all")["field"] == "receivers[tv]"
+        assert not statuses(north)
+        wait_for(north, upload(north, "/studies", files))
 
 
 def check_many_outages():
@@ -82,6 +96,7 @@ SHAPES = {
 
 
 def main():
+    timed("too large alone", check_too_large_alone)
     timed("all at once", check_all_at_once)
     timed("too much data", check_too_much_data)
     print(timed("many outages", check_many_outages), "were accepted", flush=True)

@@ -68,3 +68,20 @@ test "a study that an earlier build queued is promised room for the most scores 
   while (trials + 2) * 2 * (trials + 1) * (candidates + 2) <= plan.max_outage_work { trials += 1 }
   expect survey_of(trials, candidates) <= largest_survey
 }
+
+// If you mean to change these, run slow/memory.py and bring README.md's figures up to date.
+test "the estimates are those that README.md's advice on memory was measured with" {
+  wanted = Plan(
+    examples.topology_of([(1, 2, 1), (2, 3, 1), (3, 4, 1), (4, 5, 1), (2, 1, 1)]),
+    sources: [group("tv", [1, 2]), group(`"web"`, [3])],
+    receivers: [group(`"web"`, [1, 5]), group("tv", [3, 4, 5])],
+    candidates: [group("core", [2]), group("anycast", [1, 3, 5])],
+  )
+
+  var state = State {}
+  queue(edit state, "north", wanted, :links_and_routers)
+  expect needed(state) == 82_308
+  expect for_receivers_sheet(wanted) == Need { working: 15_400, reply: 882 }
+  expect for_outages_sheet(13) == Need { working: 7_800, reply: 3_900 }
+  expect largest_survey == 91_226_368
+}

@@ -1,5 +1,5 @@
 // Helpers that build small plans for the tests, and compare their results with the model's.
-import ./model { Standing }
+import ./model { RankingLine }
 import ./plan { Group, Link, LinkCost, Plan, Router, Topology }
 import ./ranking { Score }
 
@@ -23,13 +23,13 @@ pub fn plan_of(
   Plan(topology_of(links), [group("tv", sources)], [group("tv", receivers)], copy candidates)
 }
 
-pub fn as_modeled(name: Str, score: Score) -> Standing {
+pub fn as_modeled(name: Str, score: Score) -> RankingLine {
   match score {
     :reachable(stretch, total_cost) => {
       worst = F64(stretch.path_cost) / F64(stretch.shortest_cost)
-      Standing { is_cut_off: false, worst, total_cost, name, cut_off_pairs: 0 }
+      RankingLine { is_cut_off: false, worst, total_cost, name, cut_off_pairs: 0 }
     }
-    :unreachable(cut_off_pairs) => Standing {
+    :unreachable(cut_off_pairs) => RankingLine {
       is_cut_off: true,
       worst: 0.0,
       total_cost: 0,

@@ -1,5 +1,5 @@
 // Changes a few links of an earlier study's topology, and leaves the rest as they were.
-import ./plan { Link, LinkCost, Router, Topology, max_routers, max_topology_lines }
+import ./plan { Link, LinkCost, Router, Topology, ends, max_routers, max_topology_lines }
 
 // One line of the file, and its number there. With no cost, it removes the link.
 pub data Change { line: Int, from: Router, to: Router, cost: LinkCost? } where from != to
@@ -121,9 +121,6 @@ fn kept_links(earlier: [Link], changes: [Change]) -> List<Link> {
   named = Set.of(changes.map(change => ends(change.from, change.to)))
   earlier.filter(link => not named.has(ends(link.from, link.to)))
 }
-
-// The same for two routers in either order.
-fn ends(from: Router, to: Router) -> (Router, Router) { (min(from, to), max(from, to)) }
 
 fn check_removals(changes: [Change], earlier: [Link], added: [Link]) {
   linked = Set.of(earlier.map(link => ends(link.from, link.to)))

@@ -73,27 +73,33 @@ pub fn Row.stretch(self) -> F64? {
   if path == 0 { 1.0 } else { F64(path) / F64(shortest) }
 }
 
-// Sorting by the first four fields ranks the candidates.
-pub data Standing { is_cut_off: Bool, worst: F64, total_cost: Int, name: Text, cut_off_pairs: Int }
+// A line of ranking.csv. Sorting by the first four fields ranks the candidates.
+pub data RankingLine {
+  is_cut_off: Bool,
+  worst: F64,
+  total_cost: Int,
+  name: Text,
+  cut_off_pairs: Int,
+}
 
 // Returns the candidates, best first.
-pub fn standings(wanted: Plan) -> List<Standing> {
+pub fn ranking_lines(wanted: Plan) -> List<RankingLine> {
   costs = all_costs(wanted.topology)
   wanted.candidates
-    .map(candidate => standing(candidate.name, rows(wanted, costs, candidate.routers)))
+    .map(candidate => ranking_line(candidate.name, rows(wanted, costs, candidate.routers)))
     .sorted_by(it => (it.is_cut_off, it.worst, it.total_cost, it.name[..]))
 }
 
-fn standing(name: Str, found: [Row]) -> Standing {
+fn ranking_line(name: Str, found: [Row]) -> RankingLine {
   cut_off_pairs = found.count(row => row.path_cost is none)
   if cut_off_pairs > 0 {
-    return Standing { is_cut_off: true, worst: 0.0, total_cost: 0, name, cut_off_pairs }
+    return RankingLine { is_cut_off: true, worst: 0.0, total_cost: 0, name, cut_off_pairs }
   }
 
   var worst = 1.0
   for stretch in found.filter_map(row => row.stretch()) { worst = max(worst, stretch) }
   total_cost = found.filter_map(row => row.path_cost).sum()
-  Standing { is_cut_off: false, worst, total_cost, name, cut_off_pairs }
+  RankingLine { is_cut_off: false, worst, total_cost, name, cut_off_pairs }
 }
 
 // An outage's name, the routers that it removes, and the network that's left.
@@ -133,8 +139,8 @@ pub fn Failure.rows(self, wanted: Plan, costs: Costs, candidate: Group) -> List<
   rows(wanted, costs, candidate.routers.filter(member => not @gone.has(member)))
 }
 
-// `standing` is none if every pair is lost.
-pub data Ordeal { outage: Text, lost_pairs: Int, standing: Standing? }
+// A line of outages.csv. `line` scores the pairs that aren't lost, and is none if they all are.
+pub data Ordeal { outage: Text, lost_pairs: Int, line: RankingLine? }
 
 // Returns what each outage does to each candidate, by the candidate's name.
 pub fn ordeals(wanted: Plan, with_routers: Bool) -> Map<Text, List<Ordeal>> {
@@ -147,7 +153,7 @@ pub fn ordeals(wanted: Plan, with_routers: Bool) -> Map<Text, List<Ordeal>> {
       found[candidate.name].push(Ordeal {
         outage: failure.name,
         lost_pairs: all.size - kept.size,
-        standing: if kept.is_empty() { none } else { standing(candidate.name, kept) },
+        line: if kept.is_empty() { none } else { ranking_line(candidate.name, kept) },
       })
     }
   }
@@ -155,6 +161,7 @@ pub fn ordeals(wanted: Plan, with_routers: Bool) -> Map<Text, List<Ordeal>> {
   found
 }
 
+// A line of resilience.csv.
 pub data Survivor {
   name: Text,
   is_cut_off: Bool = false,
@@ -166,23 +173,21 @@ pub data Survivor {
 // Returns the candidates, best first. The sort is stable, so ties keep the ranking's order.
 pub fn survivors(wanted: Plan, with_routers: Bool) -> List<Survivor> {
   by_name = ordeals(wanted, with_routers)
-  standings(wanted)
+  ranking_lines(wanted)
     .map(intact => survivor(intact, by_name[intact.name]))
     .sorted_by(it => (it.is_cut_off, it.breaks, it.worst))
 }
 
-fn survivor(intact: Standing, found: [Ordeal]) -> Survivor {
+fn survivor(intact: RankingLine, found: [Ordeal]) -> Survivor {
   if intact.is_cut_off { return Survivor { name: intact.name, is_cut_off: true } }
 
   var stretches: List<(Text, F64)> = [("", intact.worst)]
   for ordeal in found {
-    if ordeal.standing is some(it) and not it.is_cut_off {
-      stretches.push((ordeal.outage, it.worst))
-    }
+    if ordeal.line is some(it) and not it.is_cut_off { stretches.push((ordeal.outage, it.worst)) }
   }
 
   (worst_outage, worst) = stretches.sorted_by(it => -it.1)[0]
-  breaks = found.count(ordeal => ordeal.standing?.is_cut_off == true)
+  breaks = found.count(ordeal => ordeal.line?.is_cut_off == true)
   Survivor { name: intact.name, breaks, worst, worst_outage }
 }
 

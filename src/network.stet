@@ -10,7 +10,7 @@ import ./plan { Link, Router, Topology }
 pub type Cost = Int where 0 <= it <= 1_000_000_000_000
 
 // No shortest path costs more, since it passes each router at most once.
-pub const max_distance = plan.max_routers * 16_777_215
+pub const max_distance = plan.max_routers * plan.max_link_cost
 
 // `nodes` has each router's number in `links`, which counts from 0.
 pub type Network {

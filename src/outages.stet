@@ -1,5 +1,5 @@
 // The failures that a study tries, one at a time, and what each leaves of a topology.
-import ./plan { Link, Router, Topology }
+import ./plan { Link, Router, Topology, ends }
 
 // Which outages a study asks for. `word` is how forms and replies write it.
 pub table Scope     | word: Str {
@@ -68,16 +68,12 @@ fn of_links(links: [Link]) -> List<Outage> {
 
   claim are_in_order(result)
 
-  var ends = links
-    .filter(link => link.from != link.to)
-    .map(link => (min(link.from, link.to), max(link.from, link.to)))
-  ends.sort()
-  ends.dedup()
-  prove every link in links {
-    link.from == link.to or ends.has((min(link.from, link.to), max(link.from, link.to)))
-  }
+  var linked = links.filter(link => link.from != link.to).map(link => ends(link.from, link.to))
+  linked.sort()
+  linked.dedup()
+  prove every link in links { link.from == link.to or linked.has(ends(link.from, link.to)) }
 
-  ends.map(((low, high)) => Outage.link(low, high))
+  linked.map(((low, high)) => Outage.link(low, high))
 }
 
 fn of_routers(routers: [Router]) -> List<Outage> {
@@ -90,7 +86,7 @@ pub fn Outage.takes_router(self, router: Router) -> Bool {
 
 fn Outage.takes_link(self, link: Link) -> Bool {
   match self {
-    :link(low, high) => min(link.from, link.to) == low and max(link.from, link.to) == high
+    :link(low, high) => ends(link.from, link.to) == (low, high)
     :router(gone) => link.from == gone or link.to == gone
   }
 }

@@ -17,11 +17,17 @@ pub const max_outage_work = 2_000_000_000
 // A router's number, as the team gave it.
 pub type Router = u32
 
-// The highest cost is IS-IS's largest wide metric. No link is free, as in OSPF.
-pub type LinkCost = Int where 1 <= it <= 16_777_215
+// This is IS-IS's largest wide metric.
+pub const max_link_cost = 16_777_215
+
+// No link is free, as in OSPF.
+pub type LinkCost = Int where 1 <= it <= max_link_cost
 
 // A link costs the same in both directions.
 pub data Link { from: Router, to: Router, cost: LinkCost }
+
+// A link's two routers, lower first, so they're the same whichever way it's written.
+pub fn ends(from: Router, to: Router) -> (Router, Router) { (min(from, to), max(from, to)) }
 
 // `routers` has both ends of every link, and any router that has no links.
 pub data Topology { routers: List<Router>, links: List<Link> } where routers.size <= max_routers

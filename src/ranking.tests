@@ -44,6 +44,7 @@ test "a study whose receivers are all local has no detour and no cost" {
 test "the ranking matches a slow model" {
   for seed in 0..2_000 {
     wanted = model.any_plan(u32(seed))
-    expect rank(wanted).map(entry => as_modeled(entry.name, entry.score)) == model.standings(wanted)
+    expect rank(wanted).map(entry => as_modeled(entry.name, entry.score))
+      == model.ranking_lines(wanted)
   }
 }

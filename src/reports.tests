@@ -69,7 +69,7 @@ test "every row of both sheets matches a slow model" {
   for seed in 0..500 {
     wanted = model.any_plan(u32(seed))
     var ranked = List<Text>()
-    for index, it in model.standings(wanted) {
+    for index, it in model.ranking_lines(wanted) {
       numbers = if it.is_cut_off {
         "unreachable,,"
       } else {
@@ -94,7 +94,7 @@ test "every row of both sheets matches a slow model" {
 }
 
 fn modeled_cells(ordeal: model.Ordeal) -> Text {
-  it = ordeal.standing else return "no_pairs,,,0"
+  it = ordeal.line else return "no_pairs,,,0"
   if it.is_cut_off { return "unreachable,,,{it.cut_off_pairs}" }
   "reachable,{four_places(it.worst)},{it.total_cost},0"
 }
@@ -118,7 +118,7 @@ test "every row of resilience.csv and outages.csv matches a slow model" {
     expect lines_of(resilience_sheet(survey.standings)) == expected
 
     ordeals = model.ordeals(wanted, with_routers: true)
-    for place, ranked in model.standings(wanted) {
+    for place, ranked in model.ranking_lines(wanted) {
       lines = lines_of(outages_sheet(survey.trials, ranked.name, place))
       for line in lines { statuses.add(line.split(',').list()[2]) }
       expect lines == ordeals[ranked.name].map(

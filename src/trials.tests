@@ -48,7 +48,7 @@ test "every outage's scores match a slow model" {
       expect expected[candidate.name] == trials.map(trial => model.Ordeal {
         outage: trial.outage.label(),
         lost_pairs: trial.lost_pairs,
-        standing: trial.score_at(at).map(score => as_modeled(candidate.name, score)),
+        line: trial.score_at(at).map(score => as_modeled(candidate.name, score)),
       })
     }
   }

@@ -96,7 +96,7 @@ spec fn count_cheaper(tree: Tree, cost: Int) -> Int {
 proof fn found_has_a_path(tree: Tree, router: Router, cost: Int) {
   require tree.network.topology.routers.has(router), found(tree.network, tree.paths, router) == cost
   claim has_path(tree.network.topology.links, tree.root, router, cost)
-  claim 0 <= cost <= count_cheaper(tree, cost) * 16_777_215
+  claim 0 <= cost <= count_cheaper(tree, cost) * plan.max_link_cost
   decreases count_cheaper(tree, cost)
 
   spec links = tree.network.topology.links

@@ -1,11 +1,12 @@
 // Reads a study from an upload form, and checks that its files agree with each other.
 import error
 import multipart { Form }
-import ./directions { Disagreement }
+import ./directions
 import ./input_files
 import ./link_changes
 import ./outages { Scope }
 import ./plan { Group, Link, Plan, Topology, max_members, max_outage_work, max_pairs }
+import ./refusals { missing, refusal }
 import ./state { Title }
 
 // Returns none if the form has no title, or a browser sent it blank.
@@ -48,7 +49,7 @@ pub fn plan_in(form: Form, asked: Scope, earlier: Plan? = none) -> Plan {
     receivers else fail missing("receivers"),
     candidates else fail missing("candidates"),
   ) catch plan.Problem(problem) {
-    fail refusal_for(problem)
+    fail refusals.for_plan(problem)
   }
 
   check_pairs(wanted)
@@ -83,18 +84,7 @@ fn changed_topology(form: Form, earlier: Plan?) -> Topology? {
 
   changes = parsed("link_changes", file.content, input_files.changes)
   link_changes.apply(base.topology, changes) catch problem {
-    fail refusal("link_changes", reason_for(problem))
-  }
-}
-
-fn reason_for(problem: link_changes.Problem) -> error.Sentence {
-  match problem {
-    :no_such_link(it) =>
-      "the earlier study has no link between {it.from} and {it.to} to remove, on line {it.line}"
-    :also_has_cost(it) =>
-      "the link between {it.from} and {it.to} is given a cost, but is removed on line {it.line}"
-    :too_many_links => "would leave the topology with over {plan.max_topology_lines} links"
-    :too_many_routers => "would leave the topology with over {plan.max_routers} routers"
+    fail refusals.for_link_changes(problem)
   }
 }
 
@@ -113,38 +103,13 @@ fn parsed<T: Owned>(name: Str, content: [u8], parse: fn([u8]) -> T fails error.E
   }
 }
 
-fn missing(file: Str) -> error.Error { refusal(file, "is needed") }
-
-fn refusal(field: Str, take reason: error.Sentence) -> error.Error {
-  error.with_field(error.bad_request(reason), field)
-}
-
-fn refusal_for(problem: plan.Problem) -> error.Error {
-  match problem {
-    :unknown_router(file, group, stray) => refusal(
-      "{file.name}[{group}]",
-      "router {stray} isn't in the topology. If it has no links, add the line '{stray},,' there",
-    )
-    :no_receivers(set) => refusal("sources[{set}]", "this set has no receivers")
-    :no_sources(set) => refusal("receivers[{set}]", "this set has no sources")
-    :too_large | :unknown_end(_) | :repeated_name(_) | :no_candidates =>
-      panic("no file is read that way")
-  }
-}
-
 // This isn't a rule of `Plan`, since plans that were saved before it still have to load.
 fn check_directions(links: [Link]) {
   claim succeeds == directions.nothing_is_undercut(links)
 
   found = directions.disagreements(links)
-  Disagreement { low, high, cost, cost_back } = found.first() else return
-  costs: error.Sentence = "{low} to {high} costs {cost}, but {high} to {low} costs {cost_back}"
-  pairs: Literal = if found.size == 1 { "pair disagrees" } else { "pairs disagree" }
-  fail refusal("topology", "{costs}, and {found.size} {pairs} in all. {how_to_mend}")
+  if not found.is_empty() { fail refusals.for_directions(found[0], found.size) }
 }
-
-const how_to_mend: Literal =
-  "Make the two costs equal, or write parallel links with their routers in the same order"
 
 fn count_pairs(wanted: Plan) -> Int {
   wanted.sources.sum(set => set.routers.size * wanted.receivers_of(set).routers.size)

@@ -116,7 +116,7 @@ fn to_run(wanted: Plan) -> Size {
   network = 64 * (routers + wanted.topology.links.size)
   members = wanted.candidates.map(candidate => candidate.routers.size).max() else 0
   to_keep(wanted)
-    + slack * (network + 12 * routers * members + over_pairs(wanted, it => 96 + it.size))
+    + slack * (network + 12 * routers * members + wanted.sum_over_pairs(it => 96 + it.size))
 }
 
 // What a request takes while it's worked on, and how much of that its reply keeps until it's read.
@@ -131,7 +131,7 @@ const line_size = 100
 // This is for any of the candidates. Its routes are worked out as they are in a run.
 pub fn for_receivers_sheet(wanted: Plan) -> Need {
   name = wanted.candidates.map(candidate => cell_size(candidate.name)).max() else 0
-  sheet = over_pairs(wanted, set => line_size + name + cell_size(set))
+  sheet = wanted.sum_over_pairs(set => line_size + name + cell_size(set))
   Need { working: to_run(wanted) + slack * sheet, reply: sheet }
 }
 
@@ -147,15 +147,6 @@ fn to_download(wanted: Plan) -> Size {
 }
 
 fn cell_size(name: Str) -> Size { name.size + name.count("\"") }
-
-// Adds up the bytes for every source and receiver pair, given the name of its set.
-fn over_pairs(wanted: Plan, bytes: fn(Str) -> Size) -> Size {
-  receivers = Map.of(wanted.receivers, set => (set.name, set.routers.size))
-  wanted.sources.sum(set => {
-    count = receivers.get(set.name) else panic("each set has receivers")
-    set.routers.size * count * bytes(set.name)
-  })
-}
 
 pub fn survey_bytes(wanted: Plan, scope: Scope) -> Size {
   survey_of(outages.list(wanted.topology, scope).size, wanted.candidates.size)

@@ -2,6 +2,7 @@ import server/saved_state
 import ./examples { group, plan_of }
 import ./model
 import ./ranking
+import ./size_limits { max_outage_work }
 
 fn queue(edit state: State, campus: Str, wanted: Plan, scope: Scope) {
   bytes = survey_bytes(wanted, scope)
@@ -65,7 +66,7 @@ test "a study that an earlier build queued is promised room for the most scores 
   // No study has more outages than routers and links, or takes fewer steps than this.
   candidates = each(1, 10, 100, 1_000, 1_999, plan.max_candidate_lines)
   var trials = 0
-  while (trials + 2) * 2 * (trials + 1) * (candidates + 2) <= plan.max_outage_work { trials += 1 }
+  while (trials + 2) * 2 * (trials + 1) * (candidates + 2) <= max_outage_work { trials += 1 }
   expect survey_of(trials, candidates) <= largest_survey
 }
 

@@ -2,17 +2,12 @@
 // rendezvous point.
 import server/store
 
-// These limits keep the largest study to seconds.
+// These limits on each file, and those in size_limits.stet, keep the largest study to seconds.
 pub const max_routers = 10_000
 pub const max_topology_lines = 50_000
 pub const max_source_lines = 1_000
 pub const max_receiver_lines = 100_000
 pub const max_candidate_lines = 2_000
-pub const max_members = 100    // of one anycast set
-pub const max_pairs = 100_000  // of a source and one of its receivers
-
-// This keeps a study with outages to about a minute. `upload.outage_work` counts the steps.
-pub const max_outage_work = 2_000_000_000
 
 // A router's number, as the team gave it.
 pub type Router = u32
@@ -229,3 +224,14 @@ pub fn Plan.receivers_of(self, set: Group) -> read Group {
 
   find(@receivers, set.name) else panic("each set has receivers")
 }
+
+// Adds up an amount for every source and receiver pair, given the name of its set.
+pub fn Plan.sum_over_pairs(self, amount: fn(Str) -> Size) -> Size {
+  receivers = Map.of(@receivers, set => (set.name, set.routers.size))
+  @sources.sum(set => {
+    count = receivers.get(set.name) else panic("each set has receivers")
+    set.routers.size * count * amount(set.name)
+  })
+}
+
+pub fn Plan.count_pairs(self) -> Size { @sum_over_pairs(_ => 1) }

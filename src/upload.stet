@@ -5,8 +5,9 @@ import ./directions
 import ./input_files
 import ./link_changes
 import ./outages { Scope }
-import ./plan { Group, Link, Plan, Topology, max_members, max_outage_work, max_pairs }
+import ./plan { Link, Plan, Topology }
 import ./refusals { missing, refusal }
+import ./size_limits
 import ./state { Title }
 
 // Returns none if the form has no title, or a browser sent it blank.
@@ -52,9 +53,7 @@ pub fn plan_in(form: Form, asked: Scope, earlier: Plan? = none) -> Plan {
     fail refusals.for_plan(problem)
   }
 
-  check_pairs(wanted)
-  check_candidates(wanted.candidates)
-  check_outages(wanted, asked)
+  size_limits.enforce(wanted, asked)
   wanted
 }
 
@@ -110,47 +109,3 @@ fn check_directions(links: [Link]) {
   found = directions.disagreements(links)
   if not found.is_empty() { fail refusals.for_directions(found[0], found.size) }
 }
-
-fn count_pairs(wanted: Plan) -> Int {
-  wanted.sources.sum(set => set.routers.size * wanted.receivers_of(set).routers.size)
-}
-
-fn check_pairs(wanted: Plan) {
-  pairs = count_pairs(wanted)
-  if pairs > max_pairs {
-    fail refusal("receivers", "make {pairs} pairs with their sources, and the most is {max_pairs}")
-  }
-}
-
-fn check_candidates(candidates: [Group]) {
-  for candidate in candidates {
-    if candidate.routers.size > max_members {
-      fail refusal("candidates[{candidate.name}]", "has over {max_members} members")
-    }
-  }
-}
-
-// The steps that it takes to score the intact network and each outage, as README.md gives them.
-// Each builds a network, searches it from every source and member, and routes every pair past every
-// member. The weights were measured, so that a step takes up to about 30 ns in any shape of study.
-fn outage_work(wanted: Plan, asked: Scope) -> Int {
-  networks = outages.list(wanted.topology, asked).size + 1
-  size = wanted.topology.routers.size + wanted.topology.links.size
-  sources = wanted.sources.sum(set => set.routers.size)
-  members = wanted.candidates.sum(candidate => candidate.routers.size)
-  networks * (2 * size * (sources + members + 1) + count_pairs(wanted) * (members + 5))
-}
-
-fn check_outages(wanted: Plan, asked: Scope) {
-  if asked is :no_outages { return }
-  work = outage_work(wanted, asked)
-  if work > max_outage_work {
-    fail refusal(
-      "outages",
-      "would take {work} steps, and the most is {max_outage_work}. {how_to_shrink}",
-    )
-  }
-}
-
-const how_to_shrink: Literal =
-  "Ask for fewer outages, or send fewer sources, receivers or candidates"

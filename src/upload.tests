@@ -219,19 +219,6 @@ fn chain(receivers: Size, members: Size) -> Plan {
   )
 }
 
-test "the work of a study's outages is counted as README.md says" {
-  links: List<(plan.Router, plan.Router, plan.LinkCost)> = [
-    (1, 2, 1),
-    (2, 1, 1),
-    (2, 3, 1),
-    (4, 4, 1),
-  ]
-  wanted = plan_of(links, [1, 2], [1, 2, 3], [group("a", [1]), group("b", [1, 2, 3, 4])])
-  each_network = 2 * (9 + 4) * (2 + 5 + 1) + 6 * (5 + 5)
-  expect outage_work(wanted, :links) == (2 + 1) * each_network
-  expect outage_work(wanted, :links_and_routers) == (2 + 9 + 1) * each_network
-}
-
 test "a study's outages may reach their limit, but not pass it" {
   _ = plan_in(form_of([]), :links, chain(202, 474))
   expect plan_in(form_of([]), :links, chain(203, 474)) fails e

@@ -8,8 +8,9 @@ import server/saved_state { Tx }
 import server/verbs { Verbs }
 import ./access
 import ./memory { Share }
+import ./outages { Scope }
 import ./plan { Plan }
-import ./state { database, State, Study }
+import ./state { database, State, Study, Title }
 import ./turns
 import ./upload
 import ./workers
@@ -67,11 +68,7 @@ fn create(caller: SignedIn<Text>, request: Request, body: Later<multipart.Form>)
     title = error.check_field("title", upload.title(form), "is needed")
     outages = upload.scope(form) else :no_outages
     wanted = turn.compute(request, () => upload.plan_in(form, outages))
-    (survey_bytes, room) = (memory.survey_bytes(wanted, outages), Share.studies.bytes())
-    database.write(request, caller, (state, tx) => {
-      study = Study { title, created_at: tx.now, outages, survey_bytes }
-      add(edit state, edit tx, study, wanted, room)
-    })
+    accept(caller, request, wanted, title, outages)
   })
 }
 
@@ -85,19 +82,33 @@ fn rerun(
   turns.hold(caller, :upload, memory.for_upload, turn => {
     form = body.read()
     (new_title, new_outages) = (upload.title(form), upload.scope(form))
-    (earlier_plan, outages) = database.read(request, state => {
+    (earlier_plan, earlier) = database.read(request, state => {
       viewer = access.viewer_for(caller)
-      (viewer.plan(state, id), new_outages else viewer.study(state, id).outages)
+      (viewer.plan(state, id), viewer.study(state, id))
     })
 
+    outages = new_outages else earlier.outages
     wanted = turn.compute(request, () => upload.plan_in(form, outages, earlier_plan))
-    (survey_bytes, room) = (memory.survey_bytes(wanted, outages), Share.studies.bytes())
-    database.write(request, caller, (state, tx) => {
-      earlier = access.writer_for(tx).study(state, id)  // This fails if it was deleted meanwhile.
-      title = new_title else earlier.title
-      study = Study { title, created_at: tx.now, rerun_of: id, outages, survey_bytes }
-      add(edit state, edit tx, study, wanted, room)
-    })
+    accept(caller, request, wanted, new_title else earlier.title, outages, rerun_of: id)
+  })
+}
+
+// Saves a study of this plan and queues it, if there's room.
+fn accept(
+  caller: SignedIn<Text>,
+  request: Request,
+  wanted: Plan,
+  title: Title,
+  outages: Scope,
+  rerun_of: Str? = none,
+) -> Response {
+  (survey_bytes, room) = (memory.survey_bytes(wanted, outages), Share.studies.bytes())
+  database.write(request, caller, (state, tx) => {
+    // This fails if the earlier study was deleted while the form was being read.
+    if rerun_of is some(id) { _ = access.writer_for(tx).study(state, id) }
+
+    study = Study { title, created_at: tx.now, rerun_of, outages, survey_bytes }
+    add(edit state, edit tx, study, wanted, room)
   })
 }
 
@@ -105,6 +116,9 @@ inline fn add(edit state: State, edit tx: Tx, study: Study, wanted: Plan, room: 
   viewer = access.writer_for(tx)
   id = tx.new_id()
   key = viewer.key(id)
+
+  // This can't happen, but the proofs of the rules in state.stet rest on the test. They don't know
+  // that the id is unused, and have to show that a queued study has no results.
   if state.rankings.has(key) or state.surveys.has(key) { panic("a new id has no results") }
 
   state.studies.insert(key, Private(tx.user_id, study))

@@ -108,6 +108,9 @@ fn save(edit state: State, tx: Tx, id: Str, outcome: Outcome) {
 
   var study = viewer.study(state, id)
   if study.status is not :queued { return }  // The first result stands.
+
+  // The rules in state.stet make this impossible, but their proofs rest on the test. They don't
+  // assume that the rules held before this change.
   if not state.plans.has(key) or state.rankings.has(key) or state.surveys.has(key) {
     panic("a queued study has a plan and no results")
   }
@@ -117,6 +120,7 @@ fn save(edit state: State, tx: Tx, id: Str, outcome: Outcome) {
       study.status = :done
       state.rankings.insert(key, Private(tx.user_id, results.entries))
       if study.outages is not :no_outages {
+        // The proof that such a study has a survey once it's done rests on this panic.
         survey = results.survey else panic("a study that asked for outages was surveyed")
         state.surveys.insert(key, Private(tx.user_id, survey))
       }

@@ -5,7 +5,7 @@ import ./ranking
 import ./size_limits { max_outage_work }
 
 fn queue(edit state: State, campus: Str, wanted: Plan, scope: Scope) {
-  bytes = survey_bytes(wanted, scope)
+  bytes = bytes_to_promise(wanted, scope)
   study = Study { title: "Core", created_at: Moment.epoch(), outages: scope, survey_bytes: bytes }
   state.studies.put((campus, "id"), Private(campus, study))
   state.plans.put((campus, "id"), Private(campus, wanted))
@@ -31,7 +31,7 @@ test "a study needs no more room when it's done than it was accepted with" (
   finish(edit state, "north", wanted, scope)
 
   // Only the room to save the results is given back.
-  to_save = if scope is :no_outages { 0 } else { survey_bytes(wanted, scope) }
+  to_save = if scope is :no_outages { 0 } else { bytes_to_promise(wanted, scope) }
   expect needed(state) == accepted_with - 3 * to_save
 }
 
@@ -67,7 +67,7 @@ test "a study that an earlier build queued is promised room for the most scores 
   candidates = each(1, 10, 100, 1_000, 1_999, plan.max_candidate_lines)
   var trials = 0
   while (trials + 2) * 2 * (trials + 1) * (candidates + 2) <= max_outage_work { trials += 1 }
-  expect survey_of(trials, candidates) <= largest_survey
+  expect bytes_of_survey(trials, candidates) <= largest_survey
 }
 
 // If you mean to change these, run slow/memory.py and bring README.md's figures up to date.

@@ -62,3 +62,14 @@ fn outage_work(wanted: Plan, asked: Scope) -> Int {
 fn steps(outage_count: Int, routers_and_links: Int, sources: Int, members: Int, pairs: Int) -> Int {
   (outage_count + 1) * (2 * routers_and_links * (sources + members + 1) + pairs * (members + 5))
 }
+
+// The most outages that a study with this many candidates may have. It has at least one source and
+// one pair, and a router or a link for each outage.
+pub fn most_outages(candidates: Size) -> Size {
+  var count = 1
+  while steps(count, count, sources: 1, members: candidates, pairs: 1) <= max_outage_work {
+    count += 1
+  }
+
+  count - 1
+}

@@ -13,3 +13,7 @@ test "the work of a study's outages is counted as README.md says" {
   expect outage_work(wanted, :links) == (2 + 1) * each_network
   expect outage_work(wanted, :links_and_routers) == (2 + 9 + 1) * each_network
 }
+
+test "a study with the most candidates may have 706 outages" {
+  expect most_outages(plan.max_candidate_lines) == 706
+}

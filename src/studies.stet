@@ -102,7 +102,7 @@ fn accept(
   outages: Scope,
   rerun_of: Str? = none,
 ) -> Response {
-  (survey_bytes, room) = (memory.survey_bytes(wanted, outages), Share.studies.bytes())
+  (survey_bytes, room) = (memory.bytes_to_promise(wanted, outages), Share.studies.bytes())
   database.write(request, caller, (state, tx) => {
     // This fails if the earlier study was deleted while the form was being read.
     if rerun_of is some(id) { _ = access.writer_for(tx).study(state, id) }

@@ -1,11 +1,11 @@
 // The routes that send a finished study's results as CSV.
 import csv
 import error
-import url
-import server/http { Request, Response, SignedIn }
+import server/http { Request, Response }
 import server/sheets
 import server/verbs { Verbs }
 import ./access
+import ./download_request { Download }
 import ./memory
 import ./outages { Outage }
 import ./plan
@@ -34,26 +34,18 @@ pub fn busy_refusal(request: Request, failure: error.Error) -> error.Error? {
   if is_over_limit and request.path.ends_with(".csv") { turns.busy(:download) } else { none }
 }
 
-// The server library ignores a name that it doesn't know. A misspelt one would then give the wrong
-// sheet, and nothing in the sheet would show it.
-fn check_query(request: Request, takes: [Str]) {
-  query = request.target().cut('?').1 else return
-  stray = url.parse_query(query).first_where(it => not takes.has(it.name)) else return
-  fail error.with_field(error.bad_request("isn't a parameter of this download"), stray.name)
-}
+data NoQuery is http.Query {}
 
-fn download_ranking(caller: SignedIn<Text>, request: Request, id: Str) -> Response {
-  check_query(request, [])
+fn download_ranking(asked: Download<NoQuery>, request: Request) -> Response {
   database.read(request, state => {
-    entries = access.viewer_for(caller).ranking(state, id)
+    entries = access.viewer_for(asked.caller).ranking(state, asked.id)
     sheets.download("ranking.csv", reports.ranking_sheet(entries))
   })
 }
 
-fn download_resilience(caller: SignedIn<Text>, request: Request, id: Str) -> Response {
-  check_query(request, [])
+fn download_resilience(asked: Download<NoQuery>, request: Request) -> Response {
   database.read(request, state => {
-    survey = access.viewer_for(caller).survey(state, id)
+    survey = access.viewer_for(asked.caller).survey(state, asked.id)
     sheets.download("resilience.csv", reports.resilience_sheet(survey.standings))
   })
 }
@@ -71,18 +63,17 @@ fn place_of(entries: [Entry], candidate: Text?) -> Size {
 }
 
 // These rows are stored, since working them out again could take as long as the whole study did.
-fn download_outages(caller: SignedIn<Text>, request: Request, id: Str, chosen: Chosen) -> Response {
-  check_query(request, ["candidate"])
-  viewer = access.viewer_for(caller)
+fn download_outages(asked: Download<Chosen>, request: Request) -> Response {
+  viewer = access.viewer_for(asked.caller)
   (name, place, need) = database.read(request, state => {
-    outage_count = viewer.survey(state, id).trials.size
-    entries = viewer.ranking(state, id)
-    at = place_of(entries, chosen.candidate)
+    outage_count = viewer.survey(state, asked.id).trials.size
+    entries = viewer.ranking(state, asked.id)
+    at = place_of(entries, asked.query.candidate)
     (entries[at].name, at, memory.for_outages_sheet(outage_count))
   })
 
-  turns.hold(caller, :download, need, turn => {
-    survey = database.read(request, state => viewer.survey(state, id))
+  turns.hold(asked.caller, :download, need, turn => {
+    survey = database.read(request, state => viewer.survey(state, asked.id))
     turn.compute(request, () => {
       sheets.download("outages.csv", reports.outages_sheet(survey.trials, name, place))
     })
@@ -94,25 +85,19 @@ data ChosenPairs is http.Query { candidate: Text?, outage: Text? }
 
 // These rows would be far larger than the study if they were stored for every candidate. A plan
 // never changes, so they're worked out again for the one that's asked for.
-fn download_receivers(
-  caller: SignedIn<Text>,
-  request: Request,
-  id: Str,
-  chosen: ChosenPairs,
-) -> Response {
-  check_query(request, ["candidate", "outage"])
-  viewer = access.viewer_for(caller)
+fn download_receivers(asked: Download<ChosenPairs>, request: Request) -> Response {
+  viewer = access.viewer_for(asked.caller)
   (name, outage, need) = database.read(request, state => {
-    entries = viewer.ranking(state, id)
+    entries = viewer.ranking(state, asked.id)
     (
-      entries[place_of(entries, chosen.candidate)].name,
-      chosen.outage.map(label => outage_named(viewer.survey(state, id), label)),
-      viewer.receivers_need(state, id),
+      entries[place_of(entries, asked.query.candidate)].name,
+      asked.query.outage.map(label => outage_named(viewer.survey(state, asked.id), label)),
+      viewer.receivers_need(state, asked.id),
     )
   })
 
-  turns.hold(caller, :download, need, turn => {
-    wanted = database.read(request, state => viewer.plan(state, id))
+  turns.hold(asked.caller, :download, need, turn => {
+    wanted = database.read(request, state => viewer.plan(state, asked.id))
     turn.compute(request, () => {
       candidate =
         plan.find(wanted.candidates, name) else panic("a ranking has its plan's candidates")

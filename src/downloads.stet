@@ -8,7 +8,6 @@ import ./access
 import ./download_request { Download }
 import ./memory
 import ./outages { Outage }
-import ./plan
 import ./ranking { Entry }
 import ./reports
 import ./resilience { Survey }
@@ -27,11 +26,9 @@ pub fn add_routes(edit router: http.Router<Text>) {
   })
 }
 
-// The server library has its own limits, as on sheets that clients have yet to read, and answers
-// 503 past them. To a campus that's the same as not getting a turn.
-pub fn busy_refusal(request: Request, failure: error.Error) -> error.Error? {
-  is_over_limit = failure.status == 503 and failure.cause is :request_check
-  if is_over_limit and request.path.ends_with(".csv") { turns.busy(:download) } else { none }
+// The downloads are the routes that read something under a study.
+pub fn is_download(method: Str, route: Str) -> Bool {
+  method is "GET" | "HEAD" and route.starts_with("/studies/:id/")
 }
 
 data NoQuery is http.Query {}
@@ -99,8 +96,7 @@ fn download_receivers(asked: Download<ChosenPairs>, request: Request) -> Respons
   turns.hold(asked.caller, :download, need, turn => {
     wanted = database.read(request, state => viewer.plan(state, asked.id))
     turn.compute(request, () => {
-      candidate =
-        plan.find(wanted.candidates, name) else panic("a ranking has its plan's candidates")
+      candidate = wanted.candidate_named(name)
       sheets.download("receivers.csv", reports.receivers_sheet(wanted, candidate, outage))
     })
   })

@@ -2,7 +2,6 @@
 // lists the rules that must always hold.
 
 import cores
-import error
 import settings
 import system
 import server/auth
@@ -14,6 +13,7 @@ import server/saved_state
 import ./access
 import ./accounts
 import ./downloads
+import ./errors
 import ./memory { Share }
 import ./privacy
 import ./state { database }
@@ -40,10 +40,6 @@ fn sign_in(request: http.SignInRequest) -> auth.SignIn<Text> {
   members.identify_caller(request, database.members())
 }
 
-fn errors(request: http.Request, failure: error.Error) -> http.Response {
-  http.coded_errors(request, downloads.busy_refusal(request, failure) else failure)
-}
-
 // HOSTS lists the names that the server answers to, and DATA is the folder for its data.
 fn main() {
   system.private_file_modes()  // so that this machine's other users can't read what it saves
@@ -62,7 +58,15 @@ fn main() {
     // Up to four cores serve requests. They share what's provided above, and each has its own
     // copy of anything that's created inside this call.
     cores.each(config.core_count(port), _ => {
-      http.serve(host, port, http_config, sign_in, errors, add_routes, store: database.upkeep())
+      http.serve(
+        host,
+        port,
+        http_config,
+        sign_in,
+        errors.reply,
+        add_routes,
+        store: database.upkeep(),
+      )
     })
   }
 }

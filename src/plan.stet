@@ -225,6 +225,13 @@ pub fn Plan.receivers_of(self, set: Group) -> read Group {
   find(@receivers, set.name) else panic("each set has receivers")
 }
 
+// `name` has to come from this plan's ranking.
+pub fn Plan.candidate_named(self, name: Str) -> Group {
+  claim @candidates.has(result) and result.name == name
+
+  find(@candidates, name) else panic("a ranking has its plan's candidates")
+}
+
 // Adds up an amount for every source and receiver pair, given the name of its set.
 pub fn Plan.sum_over_pairs(self, amount: fn(Str) -> Size) -> Size {
   receivers = Map.of(@receivers, set => (set.name, set.routers.size))

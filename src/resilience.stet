@@ -42,7 +42,7 @@ pub fn survey(wanted: Plan, entries: [Entry], scope: Scope) -> Survey {
     }
   }
 
-  ranked = entries.map(entry => candidate_of(wanted, entry))
+  ranked = entries.map(entry => wanted.candidate_named(entry.name))
   tried = outages.list(wanted.topology, scope).map(outage => trials.run(wanted, ranked, outage))
   Survey { trials: tried, standings: best_first(standings_of(entries, tried)) }
 }
@@ -51,12 +51,6 @@ spec fn are_candidates_of(ranked: [Group], wanted: Plan, entries: [Entry]) -> Bo
   ranked.size == entries.size and every i, candidate in ranked {
     wanted.candidates.has(candidate) and candidate.name == entries[i].name
   }
-}
-
-fn candidate_of(wanted: Plan, entry: Entry) -> Group {
-  claim wanted.candidates.has(result) and result.name == entry.name
-
-  plan.find(wanted.candidates, entry.name) else panic("a ranking has its plan's candidates")
 }
 
 spec fn has_each_place_once(standings: [Standing], size: Int) -> Bool {

@@ -2,6 +2,7 @@
 // is named, and which queries are refused.
 import csv
 import server/scenarios { Reply, anonymous, becomes_true, set_disk_fault }
+import ../downloads { is_download }
 import ../main { with_server }
 import ./samples { Sample, ring, star, star_ranks }
 import ./steps { add_study, finished, ranks, sheet, sign_up }
@@ -203,5 +204,14 @@ test "every part of a download's query changes its sheet, or is refused by name"
 
     expect taken.sorted()
       == ["outages.csv?candidate", "receivers.csv?candidate", "receivers.csv?outage"]
+  })
+}
+
+// A download gets 429 in place of the server library's 503, which test/floods.py brings about.
+test "the routes that count as downloads are those that send a sheet" with scenarios {
+  with_server(() => {
+    for (method, route) in scenarios.served_routes() {
+      expect is_download(method, route) == route.ends_with(".csv")
+    }
   })
 }

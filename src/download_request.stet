@@ -6,26 +6,32 @@ import server/verbs
 import ./refusals { refusal }
 
 // This is the first parameter of each download's handler. The fields of `Q` are the only query
-// parameters that the download takes, and any other gets 400 before the handler runs.
-pub check Download<Q> { pub caller: SignedIn<Text>, pub id: Text, pub query: Q }
+// parameters that the download takes. The study's id is private, so no handler can skip `read`.
+pub check Download<Q> { pub caller: SignedIn<Text>, id: Text, query: Q, stray: Text? }
+
+// Returns the study's id and the query, or fails with 400 if the query has any other parameter. The
+// server library would ignore it, so a misspelt one would give the wrong sheet with no sign of
+// that.
+pub fn Download.read<Q: Copy + Owned>(self) -> (Text, Q) {
+  if @stray is some(name) { fail refusal(name, "isn't a parameter of this download") }
+  (@id, @query)
+}
 
 pub data Sent<Q> { request: Request, id: Text, query: Q }
 
 pub Download<Q: http.Query + http.Input + Copy + Owned> is verbs.Caller<Text> {
   checks = []
+  never_refuses = true  // A refusal from `admit` would come ahead of the library's 413.
 
   fn admit(take by: SignedIn<Text>, given: Sent<Q>, edit _tx: verbs.NoDatabase) -> Download<Q> {
-    check_query(given.request, parameters_of<Q>)
-    Download { caller: by, id: given.id, query: given.query }
+    stray = first_stray(given.request, parameters_of<Q>)
+    Download { caller: by, id: given.id, query: given.query, stray }
   }
 }
 
 const parameters_of<Q: http.Query>: List<Str> = format.names_of<Q, http.InQuery>()
 
-// The server library ignores a name that it doesn't know. A misspelt one would then give the wrong
-// sheet, and nothing in the sheet would show it.
-fn check_query(request: Request, takes: [Str]) {
-  query = request.target().cut('?').1 else return
-  stray = url.parse_query(query).first_where(it => not takes.has(it.name)) else return
-  fail refusal(stray.name, "isn't a parameter of this download")
+fn first_stray(request: Request, takes: [Str]) -> Text? {
+  query = try request.target().cut('?').1
+  url.parse_query(query).first_where(it => not takes.has(it.name))?.name
 }

@@ -34,15 +34,17 @@ pub fn is_download(method: Str, route: Str) -> Bool {
 data NoQuery is http.Query {}
 
 fn download_ranking(asked: Download<NoQuery>, request: Request) -> Response {
+  (id, _) = asked.read()
   database.read(request, state => {
-    entries = access.viewer_for(asked.caller).ranking(state, asked.id)
+    entries = access.viewer_for(asked.caller).ranking(state, id)
     sheets.download("ranking.csv", reports.ranking_sheet(entries))
   })
 }
 
 fn download_resilience(asked: Download<NoQuery>, request: Request) -> Response {
+  (id, _) = asked.read()
   database.read(request, state => {
-    survey = access.viewer_for(asked.caller).survey(state, asked.id)
+    survey = access.viewer_for(asked.caller).survey(state, id)
     sheets.download("resilience.csv", reports.resilience_sheet(survey.standings))
   })
 }
@@ -61,16 +63,17 @@ fn place_of(entries: [Entry], candidate: Text?) -> Size {
 
 // These rows are stored, since working them out again could take as long as the whole study did.
 fn download_outages(asked: Download<Chosen>, request: Request) -> Response {
+  (id, chosen) = asked.read()
   viewer = access.viewer_for(asked.caller)
   (name, place, need) = database.read(request, state => {
-    outage_count = viewer.survey(state, asked.id).trials.size
-    entries = viewer.ranking(state, asked.id)
-    at = place_of(entries, asked.query.candidate)
+    outage_count = viewer.survey(state, id).trials.size
+    entries = viewer.ranking(state, id)
+    at = place_of(entries, chosen.candidate)
     (entries[at].name, at, memory.for_outages_sheet(outage_count))
   })
 
   turns.hold(asked.caller, :download, need, turn => {
-    survey = database.read(request, state => viewer.survey(state, asked.id))
+    survey = database.read(request, state => viewer.survey(state, id))
     turn.compute(request, () => {
       sheets.download("outages.csv", reports.outages_sheet(survey.trials, name, place))
     })
@@ -83,18 +86,19 @@ data ChosenPairs is http.Query { candidate: Text?, outage: Text? }
 // These rows would be far larger than the study if they were stored for every candidate. A plan
 // never changes, so they're worked out again for the one that's asked for.
 fn download_receivers(asked: Download<ChosenPairs>, request: Request) -> Response {
+  (id, chosen) = asked.read()
   viewer = access.viewer_for(asked.caller)
   (name, outage, need) = database.read(request, state => {
-    entries = viewer.ranking(state, asked.id)
+    entries = viewer.ranking(state, id)
     (
-      entries[place_of(entries, asked.query.candidate)].name,
-      asked.query.outage.map(label => outage_named(viewer.survey(state, asked.id), label)),
-      viewer.receivers_need(state, asked.id),
+      entries[place_of(entries, chosen.candidate)].name,
+      chosen.outage.map(label => outage_named(viewer.survey(state, id), label)),
+      viewer.receivers_need(state, id),
     )
   })
 
   turns.hold(asked.caller, :download, need, turn => {
-    wanted = database.read(request, state => viewer.plan(state, asked.id))
+    wanted = database.read(request, state => viewer.plan(state, id))
     turn.compute(request, () => {
       candidate = wanted.candidate_named(name)
       sheets.download("receivers.csv", reports.receivers_sheet(wanted, candidate, outage))

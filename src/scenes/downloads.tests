@@ -169,6 +169,16 @@ test "a query is refused before the study is looked up, so it doesn't show wheth
   })
 }
 
+test "a stray parameter is refused only after a body that's too large, or a repeated parameter"
+    with scenarios {
+  with_server(() => {
+    north = sign_up("north")
+    path = "{finished(north, add_study(north, ring))}/receivers.csv?x=1&candidate=a&candidate=b"
+    expect north.call("GET", path, " ".repeat(70_000)).status() == 413
+    expect_unknown_parameter(north.get(path), "candidate")
+  })
+}
+
 // This finds each download by itself. None of these values is the one that's used by default.
 test "every part of a download's query changes its sheet, or is refused by name" with scenarios {
   with_server(() => {
